@@ -1,0 +1,3 @@
+# crimp-mailer
+
+Reads a day's harness continuity results. SPEC.md says what it's for.

@@ -1,0 +1,147 @@
+// Reads the continuity tester's file, which is CSV with a header and one line for each tested
+// cavity.
+import csv
+
+// One position in one connector.
+pub data Cavity { connector: Text, position: Text }
+
+pub data Row {
+  line: Int,
+  serial: Text,
+  cavity: Cavity,
+  tool: Text,
+  has_failed: Bool,
+  cells: List<Text>,  // The whole row as it was written, with any columns that we don't use.
+}
+
+pub data UnreadableRow { line: Int, reason: Text, text: Text }
+
+pub data Results { column_names: List<Text>, rows: List<Row>, unreadable: List<UnreadableRow> }
+
+// Why a line can't be read. If that line is the header, the file can't be.
+pub type Problem =
+  | not_utf8
+  | not_csv(csv.ErrorKind)
+  | no_header
+  | missing_column(Column)
+  | repeated_column(Column)
+  | wrong_cell_count(found: Int, expected: Int)
+  | blank_cell(Column)
+  | control_character(Column)
+  | unknown_result
+
+pub type Column = serial | connector | cavity | tool | result
+
+Problem is Shown {
+  fn text(self) -> Text {
+    match self {
+      :not_utf8 => "it isn't UTF-8 text"
+      :not_csv(kind) => "{kind.message()}"
+      :no_header => "it should name the columns, but it's blank"
+      :missing_column(column) => "there's no {column.name} column"
+      :repeated_column(column) => "there's more than one {column.name} column"
+      :wrong_cell_count(found, expected) =>
+        "it has {found.with_noun("cell")}, and the header has {expected}"
+      :blank_cell(column) => "the {column.name} is blank"
+      :control_character(column) => "the {column.name} has a control character"
+      :unknown_result => "the result isn't PASS or FAIL"
+    }
+  }
+}
+
+// What the header says about the rows below it.
+type Layout { separator: csv.Separator, names: List<Text>, indexes: Map<Column, Size> }
+
+// Fails only if the header, on line 1, can't be used.
+pub fn read(file: [u8]) -> Results {
+  // Each line below the header, unless it's blank, is in just one of the two lists, once.
+  claim if succeeds {
+    every index, line in file.split('\n').list() {
+      result.times_listed(index + 1) == if index == 0 or line.trim().is_empty() { 0 } else { 1 }
+    }
+  }
+
+  lines = file.split('\n').list()
+  layout = read_header(lines[0])
+  var results = Results { column_names: layout.names, rows: [], unreadable: [] }
+  for index, line in lines {
+    invariant every at, each_line in lines {
+      results.times_listed(at + 1)
+        == if 0 < at < index and not each_line.trim().is_empty() { 1 } else { 0 }
+    }
+
+    if index == 0 or line.trim().is_empty() { continue }
+    row = layout.read_row(index + 1, line) catch problem {
+      text = line.utf8_lossy().trim_suffix("\r")
+      results.unreadable.push(UnreadableRow { line: index + 1, reason: "{problem}", text })
+      continue
+    }
+
+    results.rows.push(row)
+  }
+
+  results
+}
+
+spec fn Results.times_listed(self, line: Int) -> Int {
+  @rows.count(row => row.line == line) + @unreadable.count(row => row.line == line)
+}
+
+fn read_header(line: [u8]) -> Layout {
+  if line.trim().is_empty() { fail Problem.no_header }
+  separator = csv.guess_separator(line.utf8_lossy())
+  names = split_cells(line, separator)
+  var indexes = Map<Column, Size>()
+  for index, name in names {
+    column = Column.from_name(name.trim().lower_ascii()) else continue
+    if indexes.has(column) { fail Problem.repeated_column(column) }
+    indexes[column] = index
+  }
+
+  for column in Column.all {
+    if not indexes.has(column) { fail Problem.missing_column(column) }
+  }
+
+  Layout { separator, names, indexes }
+}
+
+// Each line is parsed alone, so that a stray quote can't swallow the rows below it.
+fn split_cells(line: [u8], separator: csv.Separator) -> List<Text> {
+  text = line.utf8() else fail Problem.not_utf8
+  var reader = csv.reader(text.trim_suffix("\r"), separator)
+  _ = reader.next() catch e { fail Problem.not_csv(e.kind) }
+  reader.row
+}
+
+fn Layout.read_row(self, line_number: Int, line: [u8]) -> Row {
+  claim if succeeds { result.line == line_number }
+
+  cells = split_cells(line, @separator)
+  if cells.size != @names.size { fail Problem.wrong_cell_count(cells.size, @names.size) }
+  Row {
+    line: line_number,
+    serial: @value(cells, :serial),
+    cavity: Cavity { connector: @value(cells, :connector), position: @value(cells, :cavity) },
+    tool: @value(cells, :tool),
+    has_failed: is_failure(@value(cells, :result)),
+    cells,
+  }
+}
+
+fn Layout.value(self, cells: [Text], column: Column) -> Text {
+  value = cells[@indexes[column]].trim()
+  if value.is_empty() { fail Problem.blank_cell(column) }
+  for char in value.chars {
+    if char.is_unsafe_to_print() { fail Problem.control_character(column) }
+  }
+
+  value
+}
+
+fn is_failure(word: Str) -> Bool {
+  match word.upper_ascii() {
+    "FAIL" => true
+    "PASS" => false
+    else => fail Problem.unknown_result
+  }
+}

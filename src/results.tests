@@ -1,0 +1,59 @@
+const header = "serial,connector,cavity,tool,result\n"
+
+test "columns are found by name, whatever their order, case or separator" {
+  separator = each(",", ";", "\t")
+  file = "\u{feff}Result,ohms, TOOL ,cavity,connector,serial\r\n fail ,9.5,T1,3,J1,\"S 1\"\r\n"
+  found = read(file.replace(",", separator))
+  expect found.unreadable == []
+  expect found.rows == [
+    Row {
+      line: 2,
+      serial: "S 1",
+      cavity: Cavity { connector: "J1", position: "3" },
+      tool: "T1",
+      has_failed: true,
+      cells: [" fail ", "9.5", "T1", "3", "J1", "S 1"],
+    },
+  ]
+}
+
+test "an unreadable row is listed with its reason, and costs no other row" {
+  (text, reason) = each(
+    ("S2,J1,3,T1", "it has 4 cells, and the header has 5"),
+    ("S2,J1,3,T1,FAIL,x", "it has 6 cells, and the header has 5"),
+    ("S2,J1,3, ,FAIL", "the tool is blank"),
+    (",,,,", "the serial is blank"),
+    ("S2,J1,3,T1,FA", "the result isn't PASS or FAIL"),
+    ("S2,\"J1,3,T1,FAIL", "a quote isn't closed"),
+    ("S2,J\u{1b}1,3,T1,FAIL", "the connector has a control character"),
+  )
+
+  found = read("{header}S1,J1,3,T1,PASS\n\n{text}\r\nS3,\"J1\",3,T1,FAIL")
+  expect found.rows.map(row => (row.line, row.has_failed)) == [(2, false), (5, true)]
+  expect found.unreadable == [UnreadableRow { line: 4, reason, text }]
+}
+
+test "a row that isn't UTF-8 is listed" {
+  found = read(concat([header, "S", [0xff], ",J1,3,T1,FAIL\n"]))
+  expect found.unreadable
+    == [UnreadableRow { line: 2, reason: "it isn't UTF-8 text", text: "S\u{fffd},J1,3,T1,FAIL" }]
+}
+
+test "a lone CR can't hide a second row on the line" {
+  found = read("{header}S1,J1,3,T1,PASS\rS2,J1,3,T1,FAIL\n")
+  expect found.rows == [] and found.unreadable.size == 1
+}
+
+expect read("") fails :no_header
+expect read("S1,J1,3,T1,PASS\n") fails :missing_column(:serial)
+expect read("serial,connector,cavity,result\n") fails :missing_column(:tool)
+expect read("serial,connector,cavity,tool,result,Tool\n") fails :repeated_column(:tool)
+
+test "damage to one byte of a row loses no row" (position: u8, byte: u8) {
+  var row = copy "S2,\"J1\",3,T1,FAIL".bytes
+  row[Int(position) % row.size] = byte
+  found = read(concat([header, "S1,J1,3,T1,PASS\n", row, "\nS3,J1,3,T1,FAIL\n"]))
+  expect found.rows.first()?.serial == "S1" and found.rows.last()?.serial == "S3"
+  expect found.rows.size + found.unreadable.size
+    == 2 + row.split('\n').filter(part => not part.is_empty()).size
+}
