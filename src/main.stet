@@ -2,6 +2,7 @@
 import cli
 import io
 import system
+import ./report { Report }
 import ./results
 
 // Reads a day's continuity results.
@@ -20,8 +21,8 @@ fn read_results(file: cli.File) -> results.Results {
 }
 
 fn run(options: Options) {
-  day = read_results(options.file)
-  Console.print("{day.rows.size.with_noun("row")} read, {day.unreadable.size} unreadable")
+  report = Report.new(options.file.text(), read_results(options.file))
+  Console.print(report.draft().trim_end())
 }
 
 fn report_error(exit_code: u8, message: Str) -> u8 {

@@ -9,6 +9,8 @@ const day = """
   S3,J1,4,T1,FA
   """
 
+fn draft() -> Text { Report.new("day.csv", results.read(day)).draft() }
+
 fn with_tool(scene: fn()) {
   scenarios.run(main, autostart: false, files: [("day.csv", day)], scene)
 }
@@ -17,9 +19,9 @@ fn failure(exit_code: Int, message: Str) -> CommandResult {
   CommandResult { exit_code, stderr: "crimp-mailer: {message}\n" }
 }
 
-test "the day's file is read" with scenarios {
+test "the day's report is printed" with scenarios {
   with_tool(() => {
-    expect run_command("day.csv") == CommandResult { stdout: "3 rows read, 1 unreadable\n" }
+    expect run_command("day.csv") == CommandResult { stdout: draft() }
   })
 }
 

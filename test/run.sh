@@ -3,4 +3,6 @@
 set -e
 
 printf 'serial,connector,cavity,tool,result\nS1,J1,3,T1,FAIL\nS2,J1\n' > day.csv
-"$PROGRAM" day.csv | grep -F '1 row read, 1 unreadable'
+"$PROGRAM" day.csv > out
+grep -E '^T1 +J1 +3 +1$' out
+grep -F "1 row couldn't be read" out

@@ -1,0 +1,112 @@
+// Decides which failing rows count, and groups them by tool and cavity.
+import ./results { Cavity, Row }
+
+// One line of the summary table.
+pub data Group { tool: Text, cavity: Cavity, failure_count: Int }
+
+pub type Tally { pub readonly failures: List<Row>, pub readonly groups: List<Group> }
+  claim summarizes(@groups, @failures)
+
+pub fn Tally.new(rows: [Row]) -> Tally {
+  claim result.failures == standing_failures(rows)
+
+  failures = latest_failures(rows)
+  Tally { groups: group_failures(failures), failures }
+}
+
+// The counts add up, each is right for its tool and cavity, and every failure has a group.
+spec fn summarizes(groups: [Group], failures: [Row]) -> Bool {
+  groups.sum(group => group.failure_count) == failures.size
+    and every group in groups {
+      group.failure_count > 0
+        and group.failure_count
+          == failures.count(row => row.tool == group.tool and row.cavity == group.cavity)
+    }
+    and every row in failures {
+      any group in groups { group.tool == row.tool and group.cavity == row.cavity }
+    }
+}
+
+// The failing rows that no later row retests, in the file's order.
+pub spec fn standing_failures(rows: [Row]) -> [Row] {
+  range_list(0, rows.size)
+    .filter(at => rows[at].has_failed and not is_retested(rows, at))
+    .map(at => rows[at])
+}
+
+spec fn is_retested(rows: [Row], at: Int) -> Bool {
+  any later in at + 1..rows.size {
+    rows[later].serial == rows[at].serial and rows[later].cavity == rows[at].cavity
+  }
+}
+
+fn latest_failures(rows: [Row]) -> List<Row> {
+  claim result == standing_failures(rows)
+
+  latest = latest_indexes(rows)
+  var failures = List<Row>()
+  for at, row in rows {
+    invariant failures
+      == range_list(0, at)
+        .filter(i => rows[i].has_failed and not is_retested(rows, i))
+        .map(i => rows[i])
+
+    if row.has_failed and latest[(row.serial, row.cavity)] == at { failures.push(row) }
+  }
+
+  failures
+}
+
+// Returns the index of the last row for each serial and cavity.
+fn latest_indexes(rows: [Row]) -> Map<(Text, Cavity), Int> {
+  claim every at, row in rows {
+    (result.get((row.serial, row.cavity)) == at) == not is_retested(rows, at)
+  }
+
+  var latest = Map<(Text, Cavity), Int>()
+  for at, row in rows {
+    invariant every i in 0..at {
+      latest.get((rows[i].serial, rows[i].cavity)) is some(last)
+        and i <= last < at
+        and rows[last].serial == rows[i].serial
+        and rows[last].cavity == rows[i].cavity
+    }
+
+    latest[(row.serial, row.cavity)] = at
+  }
+
+  latest
+}
+
+fn group_failures(failures: [Row]) -> List<Group> {
+  claim summarizes(result, failures)
+
+  var counts = Map<(Text, Cavity), Int>()
+  for at, row in failures {
+    invariant counts.values().sum() == at
+    invariant every key: (Text, Cavity) {
+      (counts.get(key) else 0)
+        == failures[..at].count(each => each.tool == key.0 and each.cavity == key.1)
+    }
+
+    invariant every _, count in counts { count > 0 }
+    invariant every each in failures[..at] { counts.has((each.tool, each.cavity)) }
+
+    counts.increment((row.tool, row.cavity))
+  }
+
+  var groups = counts.map(((tool, cavity), failure_count) => Group { tool, cavity, failure_count })
+  prove summarizes(groups, failures)
+
+  // The worst come first. Comparing sizes puts position 9 before position 10.
+  groups.sort_by(
+    group => (
+      -group.failure_count,
+      group.tool[..],
+      group.cavity.connector[..],
+      group.cavity.position.size,
+      group.cavity.position[..],
+    )
+  )
+  groups
+}

@@ -1,0 +1,35 @@
+import ./samples { day_of }
+
+fn counted_lines(rows: [Str]) -> List<Int> {
+  Tally.new(day_of(rows).rows).failures.map(row => row.line)
+}
+
+test "only the latest result of a retested serial counts" {
+  expect counted_lines(["S1,J1,3,T1,FAIL", "S1,J1,3,T1,PASS"]) == []
+  expect counted_lines(["S1,J1,3,T1,PASS", "S1,J1,3,T1,FAIL"]) == [3]
+  expect counted_lines(["S1,J1,3,T1,FAIL", "S2,J1,3,T1,FAIL", "S1,J1,3,T1,FAIL"]) == [3, 4]
+}
+
+test "a retest counts even if another tool made the crimp again" {
+  expect counted_lines(["S1,J1,3,T1,FAIL", "S1,J1,3,T2,PASS"]) == []
+}
+
+test "a pass on another cavity doesn't hide a failure" {
+  expect counted_lines(["S1,J1,3,T1,FAIL", "S1,J1,4,T1,PASS", "S1,J2,3,T1,PASS"]) == [2]
+}
+
+test "failures are grouped by tool and cavity, with the worst first" {
+  day = day_of([
+    "S1,J1,10,T1,FAIL",
+    "S1,J2,9,T1,FAIL",
+    "S1,J1,9,T1,FAIL",
+    "S2,J1,9,T2,FAIL",
+    "S3,J1,9,T2,FAIL",
+    "S3,J1,8,T2,PASS",
+  ])
+
+  described = Tally.new(day.rows).groups.map(
+    group => "{group.tool} {group.cavity.connector} {group.cavity.position}: {group.failure_count}"
+  )
+  expect described == ["T2 J1 9: 2", "T1 J1 9: 1", "T1 J1 10: 1", "T1 J2 9: 1"]
+}
