@@ -1,22 +1,67 @@
 // Words a day's findings for the line lead.
 import printf
 import unicode
-import ./results { Results }
-import ./tally { Tally }
+import ./results { Cavity, Results }
+import ./streaks { Streak, is_streak, serials_crimped }
+import ./tally { Tally, standing_failures }
 
-pub type Report { file_name: Text, day: Results, tally: Tally }
+pub type Report { file_name: Text, day: Results, tally: Tally, streaks: List<Streak> }
+  claim @tally.failures == standing_failures(@day.rows)
+  claim every streak: Streak {
+    @streaks.has(streak)
+      == is_streak(streak, serials_crimped(@day.rows, streak.tool), @tally.failures)
+  }
 
 pub fn Report.new(file_name: Str, take day: Results) -> Report {
-  Report { file_name: printf.replace_control_chars(file_name), tally: Tally.new(day.rows), day }
+  claim result.day == old day
+
+  tally = Tally.new(day.rows)
+  Report {
+    file_name: printf.replace_control_chars(file_name),
+    streaks: streaks.find(day.rows, tally.failures),
+    tally,
+    day,
+  }
+}
+
+fn Report.flagged_tools(self) -> Set<Text> {
+  claim every tool: Text {
+    result.has(tool) == any streak: Streak {
+      streak.tool == tool
+        and is_streak(streak, serials_crimped(@day.rows, tool), standing_failures(@day.rows))
+    }
+  }
+
+  Set.of(@streaks.map(streak => streak.tool))
 }
 
 pub fn Report.draft(self) -> Text {
   var paragraphs: List<Text> = [
     "Crimp faults in {@file_name}: {@day.rows.size.with_noun("row")} read.\n",
+    @flags(),
     @summary_table(),
+    "The order of crimping was taken to be the order in which the serials were first tested.\n",
   ]
   if not @day.unreadable.is_empty() { paragraphs.push(@unreadable_list()) }
   paragraphs.join("\n")
+}
+
+// Names each flagged tool, with the first streak of each cavity that flags it.
+fn Report.flags(self) -> Text {
+  tools = @flagged_tools()
+  if tools.is_empty() { return "No tool is flagged.\n" }
+
+  var text = "{tools.size.with_noun("tool is", "tools are")} flagged, for a cavity that failed on three consecutive serials:\n"
+  var shown = Set<(Text, Cavity)>()
+  for Streak { tool, cavity, first, second, third } in @streaks {
+    if shown.has((tool, cavity)) { continue }
+    shown.add((tool, cavity))
+    text.add(
+      "- {tool}: {cavity.connector} cavity {cavity.position} failed on {first}, {second} and {third}\n"
+    )
+  }
+
+  text
 }
 
 fn Report.summary_table(self) -> Text {

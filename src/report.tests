@@ -15,12 +15,16 @@ test "the draft has the table, and then the unreadable rows" {
   expect report.draft() == """
     Crimp faults in day.csv: 5 rows read.
 
+    No tool is flagged.
+
     Failures, counting only the latest result of a retest:
 
     Tool   Connector  Cavity  Failures
     T20    J2         12             2
     T1     J1         3              1
     Total                            3
+
+    The order of crimping was taken to be the order in which the serials were first tested.
 
     1 row couldn't be read, and may change the findings above:
     - Line 7, as the result has a control character: S3,J1,3,T1,\u{fffd}[2J
@@ -32,7 +36,27 @@ test "a clean day has no table" {
   expect report_of(["S1,J1,3,T1,PASS"]).draft() == """
     Crimp faults in day.csv: 1 row read.
 
+    No tool is flagged.
+
     No failures were counted.
+
+    The order of crimping was taken to be the order in which the serials were first tested.
+
+    """
+}
+
+test "a flagged tool is named, with each cavity's first streak" {
+  var rows = List<Text>()
+  for serial in ["A", "B", "C", "D"] {
+    rows.push("{serial},J1,1,T1,FAIL")
+    rows.push("{serial},J1,2,T1,{if serial == "A" { "PASS" } else { "FAIL" }}")
+    rows.push("{serial},J1,3,T2,{if serial == "B" { "PASS" } else { "FAIL" }}")
+  }
+
+  expect report_of(rows.map(row => row[..])).flags() == """
+    1 tool is flagged, for a cavity that failed on three consecutive serials:
+    - T1: J1 cavity 1 failed on A, B and C
+    - T1: J1 cavity 2 failed on B, C and D
 
     """
 }
