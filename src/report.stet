@@ -2,14 +2,13 @@
 import printf
 import unicode
 import ./results { Cavity, Results }
-import ./streaks { Streak, is_streak, serials_crimped }
+import ./streaks { Streak, crimp_order, is_streak }
 import ./tally { Tally, standing_failures }
 
 pub type Report { file_name: Text, day: Results, tally: Tally, streaks: List<Streak> }
   claim @tally.failures == standing_failures(@day.rows)
   claim every streak: Streak {
-    @streaks.has(streak)
-      == is_streak(streak, serials_crimped(@day.rows, streak.tool), @tally.failures)
+    @streaks.has(streak) == is_streak(streak, crimp_order(@day.rows, streak.tool), @tally.failures)
   }
 
 pub fn Report.new(file_name: Str, take day: Results) -> Report {
@@ -28,7 +27,7 @@ fn Report.flagged_tools(self) -> Set<Text> {
   claim every tool: Text {
     result.has(tool) == any streak: Streak {
       streak.tool == tool
-        and is_streak(streak, serials_crimped(@day.rows, tool), standing_failures(@day.rows))
+        and is_streak(streak, crimp_order(@day.rows, tool), standing_failures(@day.rows))
     }
   }
 
@@ -40,7 +39,7 @@ pub fn Report.draft(self) -> Text {
     "Crimp faults in {@file_name}: {@day.rows.size.with_noun("row")} read.\n",
     @flags(),
     @summary_table(),
-    "The order of crimping was taken to be the order in which the serials were first tested.\n",
+    order_note(@day.has_crimp_times),
   ]
   if not @day.unreadable.is_empty() { paragraphs.push(@unreadable_list()) }
   paragraphs.join("\n")
@@ -80,6 +79,11 @@ fn Report.summary_table(self) -> Text {
   rows.push(["Total", "", "", @tally.failures.size.with_commas()])
   "Failures, counting only the latest result of a retest:\n\n"
     + unicode.format_table(rows, [:left, :left, :left, :right])
+}
+
+table order_note(has_crimp_times: Bool) -> Str {
+  true  => "The order of crimping comes from the file's crimp times.\n"
+  false => "The order of crimping was taken to be the order in which the serials were first tested.\n"
 }
 
 fn Report.unreadable_list(self) -> Text {

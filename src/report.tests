@@ -1,4 +1,4 @@
-import ./samples { day_of }
+import ./samples { day_of, timed_day_of }
 
 fn report_of(rows: [Str]) -> Report { Report.new("day.csv", day_of(rows)) }
 
@@ -59,4 +59,9 @@ test "a flagged tool is named, with each cavity's first streak" {
     - T1: J1 cavity 2 failed on B, C and D
 
     """
+}
+
+test "the draft says when crimp times gave the order" {
+  report = Report.new("day.csv", timed_day_of(["S1,J1,3,T1,PASS,2027-01-07 06:30"]))
+  expect report.draft().ends_with("comes from the file's crimp times.\n")
 }

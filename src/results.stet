@@ -1,6 +1,7 @@
 // Reads the continuity tester's file, which is CSV with a header and one line for each tested
 // cavity.
 import csv
+import zone
 
 // One position in one connector.
 pub data Cavity { connector: Text, position: Text }
@@ -11,12 +12,18 @@ pub data Row {
   cavity: Cavity,
   tool: Text,
   has_failed: Bool,
-  cells: List<Text>,  // The whole row as it was written, with any columns that we don't use.
+  crimped_at: Moment?,  // It's none only if the file has no such column.
+  cells: List<Text>,    // The whole row as it was written, with any columns that we don't use.
 }
 
 pub data UnreadableRow { line: Int, reason: Text, text: Text }
 
-pub data Results { column_names: List<Text>, rows: List<Row>, unreadable: List<UnreadableRow> }
+pub data Results {
+  column_names: List<Text>,
+  has_crimp_times: Bool,
+  rows: List<Row>,
+  unreadable: List<UnreadableRow>,
+}
 
 // Why a line can't be read. If that line is the header, the file can't be.
 pub type Problem =
@@ -29,8 +36,10 @@ pub type Problem =
   | blank_cell(Column)
   | control_character(Column)
   | unknown_result
+  | bad_time
 
-pub type Column = serial | connector | cavity | tool | result
+// Only the last is optional.
+pub type Column = serial | connector | cavity | tool | result | crimped_at
 
 Problem is Shown {
   fn text(self) -> Text {
@@ -45,6 +54,7 @@ Problem is Shown {
       :blank_cell(column) => "the {column.name} is blank"
       :control_character(column) => "the {column.name} has a control character"
       :unknown_result => "the result isn't PASS or FAIL"
+      :bad_time => "the crimped_at isn't a time such as 2027-01-07 06:30:00"
     }
   }
 }
@@ -63,7 +73,13 @@ pub fn read(file: [u8]) -> Results {
 
   lines = file.split('\n').list()
   layout = read_header(lines[0])
-  var results = Results { column_names: layout.names, rows: [], unreadable: [] }
+  var results = Results {
+    column_names: layout.names,
+    has_crimp_times: layout.indexes.has(:crimped_at),
+    rows: [],
+    unreadable: [],
+  }
+
   for index, line in lines {
     invariant every at, each_line in lines {
       results.times_listed(at + 1)
@@ -99,7 +115,7 @@ fn read_header(line: [u8]) -> Layout {
   }
 
   for column in Column.all {
-    if not indexes.has(column) { fail Problem.missing_column(column) }
+    if column is not :crimped_at and not indexes.has(column) { fail Problem.missing_column(column) }
   }
 
   Layout { separator, names, indexes }
@@ -124,6 +140,11 @@ fn Layout.read_row(self, line_number: Int, line: [u8]) -> Row {
     cavity: Cavity { connector: @value(cells, :connector), position: @value(cells, :cavity) },
     tool: @value(cells, :tool),
     has_failed: is_failure(@value(cells, :result)),
+    crimped_at: if @indexes.has(:crimped_at) {
+      parse_time(@value(cells, :crimped_at))
+    } else {
+      none
+    },
     cells,
   }
 }
@@ -144,4 +165,11 @@ fn is_failure(word: Str) -> Bool {
     "PASS" => false
     else => fail Problem.unknown_result
   }
+}
+
+// Times are only compared with each other, so one with no offset can be taken as UTC.
+fn parse_time(text: Str) -> Moment {
+  parsed = zone.parse_iso8601(text) else fail Problem.bad_time
+  local = parsed.local_time()
+  parsed.moment() else local.date.at(local.time)
 }

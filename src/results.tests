@@ -12,6 +12,7 @@ test "columns are found by name, whatever their order, case or separator" {
       cavity: Cavity { connector: "J1", position: "3" },
       tool: "T1",
       has_failed: true,
+      crimped_at: none,
       cells: [" fail ", "9.5", "T1", "3", "J1", "S 1"],
     },
   ]
@@ -44,6 +45,13 @@ test "a lone CR can't hide a second row on the line" {
   expect found.rows == [] and found.unreadable.size == 1
 }
 
+test "where there are crimp times, a row needs one" {
+  time = each("", "06:30", "2027-02-30 06:30:00")
+  found = read("serial,connector,cavity,tool,result,crimped_at\nS1,J1,3,T1,FAIL,{time}")
+  expect found.rows == [] and found.unreadable.size == 1
+}
+
+expect parse_time("2027-01-07 06:30:00") == parse_time("2027-01-07T07:30+01:00")
 expect read("") fails :no_header
 expect read("S1,J1,3,T1,PASS\n") fails :missing_column(:serial)
 expect read("serial,connector,cavity,result\n") fails :missing_column(:tool)

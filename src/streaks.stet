@@ -9,7 +9,7 @@ type FailedCavities = Map<(Text, Text), Set<Cavity>>  // by tool and serial
 // went through the tool too. `failures` has just the ones that count.
 pub fn find(rows: [Row], failures: [Row]) -> List<Streak> {
   claim every streak: Streak {
-    result.has(streak) == is_streak(streak, serials_crimped(rows, streak.tool), failures)
+    result.has(streak) == is_streak(streak, crimp_order(rows, streak.tool), failures)
   }
 
   // One bad harness can't count twice toward a flag, however often it's retested.
@@ -19,12 +19,12 @@ pub fn find(rows: [Row], failures: [Row]) -> List<Streak> {
 
   failed = failed_cavities(failures)
   var streaks = List<Streak>()
-  by_tool = serials_by_tool(rows)
+  by_tool = serials_by_tool(sorted_by_crimp_time(rows))
   for tool, serials in by_tool {
     invariant every streak: Streak {
       streaks.has(streak)
         == (not _rest.has(streak.tool)
-          and is_streak(streak, serials_crimped(rows, streak.tool), failures))
+          and is_streak(streak, crimp_order(rows, streak.tool), failures))
     }
 
     streaks.append(streaks_of(tool, serials, failed))
@@ -51,8 +51,24 @@ spec fn failed_on(failures: [Row], tool: Text, cavity: Cavity, serial: Text) -> 
   }
 }
 
+// The serials in the order that the tool first crimped them.
+pub spec fn crimp_order(rows: [Row], tool: Text) -> [Text] {
+  serials_crimped(sorted_by_crimp_time(rows), tool)
+}
+
+// The file's order decides between equal times, and so it's kept if there are no times.
+fn sorted_by_crimp_time(rows: [Row]) -> List<Row> {
+  claim result.sorted(was_crimped_before) and keeps_ties(result, rows, was_crimped_before)
+
+  rows.sorted_by(row => row.crimped_at else Moment.epoch())
+}
+
+spec fn was_crimped_before(a: Row, b: Row) -> Bool {
+  (a.crimped_at else Moment.epoch()) < (b.crimped_at else Moment.epoch())
+}
+
 // Each serial that the tool crimped, in the order of their first rows.
-pub spec fn serials_crimped(rows: [Row], tool: Text) -> [Text] {
+spec fn serials_crimped(rows: [Row], tool: Text) -> [Text] {
   claim every i in 0..result.size, j in 0..i { result[i] != result[j] }
 
   last = rows.last() else return []

@@ -1,4 +1,4 @@
-import ./samples { day_of }
+import ./samples { day_of, timed_day_of }
 import ./tally { Tally }
 
 fn streaks_in(day: results.Results) -> List<Text> {
@@ -43,4 +43,21 @@ test "the serials' own order doesn't matter" {
   expect streaks_in(day_of([
     "9,J1,3,T1,FAIL", "1,J1,3,T1,FAIL", "5,J1,3,T1,FAIL", "2,J1,3,T1,PASS",
   ])) == ["T1 J1-3 9 1 5"]
+}
+
+test "crimp times overrule the order of testing" {
+  (time, expected) = each(
+    ("06:00", "T1 J1-3 C B A"),
+    ("06:10", "T1 J1-3 C B A"),  // This ties with C, which is later in the file.
+    ("06:15", ""),
+    ("06:30", "T1 J1-3 C B A"),  // This ties with A, which is earlier.
+  )
+
+  day = timed_day_of([
+    "A,J1,3,T1,FAIL,2027-01-07 06:30",
+    "B,J1,3,T1,FAIL,2027-01-07 06:20",
+    "X,J1,3,T1,PASS,2027-01-07 {time}",
+    "C,J1,3,T1,FAIL,2027-01-07 06:10",
+  ])
+  expect streaks_in(day).join(", ") == expected
 }
