@@ -5,6 +5,13 @@ import ./results { Cavity, Results }
 import ./streaks { Streak, crimp_order, is_streak }
 import ./tally { Tally, standing_failures }
 
+pub const failures_sheet_name = "failing-rows.csv"
+pub const unreadable_sheet_name = "unreadable-rows.csv"
+
+// The sheet has every unreadable row in full, so the draft only needs enough to show what's wrong.
+const max_quoted_rows = 20
+const max_quoted_bytes = 120
+
 pub type Report { file_name: Text, day: Results, tally: Tally, streaks: List<Streak> }
   claim @tally.failures == standing_failures(@day.rows)
   claim every streak: Streak {
@@ -34,6 +41,44 @@ fn Report.flagged_tools(self) -> Set<Text> {
   Set.of(@streaks.map(streak => streak.tool))
 }
 
+pub fn Report.has_unreadable_rows(self) -> Bool { not @day.unreadable.is_empty() }
+
+// A header, and then each failing row that counts, after its line number.
+pub fn Report.failures_sheet(self) -> List<List<Text>> {
+  claim result.size == standing_failures(@day.rows).size + 1
+  claim every at, row in standing_failures(@day.rows) { result[at + 1][1..] == row.cells }
+
+  var sheet: List<List<Text>> = [["line"] + @day.column_names]
+  for row in @tally.failures { sheet.push(["{row.line}"] + row.cells) }
+  sheet
+}
+
+pub fn Report.unreadable_sheet(self) -> List<List<Text>> {
+  claim result.size == @day.unreadable.size + 1
+  claim every at, row in @day.unreadable { result[at + 1][2] == row.text }
+
+  var sheet: List<List<Text>> = [["line", "reason", "text"]]
+  for row in @day.unreadable { sheet.push(["{row.line}", row.reason, row.text]) }
+  sheet
+}
+
+pub fn Report.subject(self) -> Text {
+  var subject = "Crimp faults in {@file_name}: "
+  if @day.rows.is_empty() {
+    subject.add("no results were read")
+  } else {
+    subject.add(
+      "{@flagged_tools().size.with_noun("tool")} flagged, {@tally.failures.size.with_noun("failure")}"
+    )
+  }
+
+  if @has_unreadable_rows() {
+    subject.add(", {@day.unreadable.size.with_noun("unreadable row")}")
+  }
+
+  subject
+}
+
 pub fn Report.draft(self) -> Text {
   var paragraphs: List<Text> = [
     "Crimp faults in {@file_name}: {@day.rows.size.with_noun("row")} read.\n",
@@ -41,7 +86,7 @@ pub fn Report.draft(self) -> Text {
     @summary_table(),
     order_note(@day.has_crimp_times),
   ]
-  if not @day.unreadable.is_empty() { paragraphs.push(@unreadable_list()) }
+  if @has_unreadable_rows() { paragraphs.push(@unreadable_list()) }
   paragraphs.join("\n")
 }
 
@@ -77,7 +122,7 @@ fn Report.summary_table(self) -> Text {
   }
 
   rows.push(["Total", "", "", @tally.failures.size.with_commas()])
-  "Failures, counting only the latest result of a retest:\n\n"
+  "Only the latest result of a retest counts. The failing rows are in {failures_sheet_name}.\n\n"
     + unicode.format_table(rows, [:left, :left, :left, :right])
 }
 
@@ -87,10 +132,16 @@ table order_note(has_crimp_times: Bool) -> Str {
 }
 
 fn Report.unreadable_list(self) -> Text {
-  var text =
-    "{@day.unreadable.size.with_noun("row")} couldn't be read, and may change the findings above:\n"
-  for row in @day.unreadable {
-    text.add("- Line {row.line}, as {row.reason}: {printf.replace_control_chars(row.text)}\n")
+  count = @day.unreadable.size
+  var text = "{count.with_noun("row")} couldn't be read, and may change the findings above. See {unreadable_sheet_name}.\n"
+  for row in @day.unreadable.first_items(max_quoted_rows) {
+    quoted = printf.replace_control_chars(row.text.first_bytes(max_quoted_bytes).replace("\t", " "))
+    ellipsis = if row.text.size > max_quoted_bytes { "..." } else { "" }
+    text.add("- Line {row.line}, as {row.reason}: {quoted}{ellipsis}\n")
+  }
+
+  if count > max_quoted_rows {
+    text.add("- And {(count - max_quoted_rows).with_commas()} more.\n")
   }
 
   text

@@ -17,7 +17,7 @@ test "the draft has the table, and then the unreadable rows" {
 
     No tool is flagged.
 
-    Failures, counting only the latest result of a retest:
+    Only the latest result of a retest counts. The failing rows are in failing-rows.csv.
 
     Tool   Connector  Cavity  Failures
     T20    J2         12             2
@@ -26,7 +26,7 @@ test "the draft has the table, and then the unreadable rows" {
 
     The order of crimping was taken to be the order in which the serials were first tested.
 
-    1 row couldn't be read, and may change the findings above:
+    1 row couldn't be read, and may change the findings above. See unreadable-rows.csv.
     - Line 7, as the result has a control character: S3,J1,3,T1,\u{fffd}[2J
 
     """
