@@ -1,39 +1,86 @@
-// The crimp-mailer command. This is the only module that reaches the outside world.
+// The crimp-mailer command.
 import cli
 import io
+import smtp
 import system
+import server/mail
+import ./delivery
+import ./message
 import ./report { Report }
 import ./results
 
-// Reads a day's continuity results.
+claim before mail.send(_, _, _) { not mail.send called }
+
+// Mails the line lead a day's continuity failures, grouped by crimp tool and cavity.
 data Options {
   file: cli.File,  // the tester's CSV file
+  to: Text?,       // the line lead's address
+  sender: Text?,   // your own address
+  dry_run: Bool,   // print the mail's text, and send nothing
+  no_tls: Bool,    // don't use TLS, for a relay on this machine
 }
 
-Options is cli.Cli { file as "FILE" }
+Options is cli.Cli {
+  file as "FILE", to as "--to ADDRESS", sender as "--from ADDRESS"
+}
 
-// The ways that a run can fail. Each one holds the message for the user.
-type Failure = bad_input(Text)
+// The ways that a run can fail.
+type Failure = bad_input(reason: Text) | not_sent(reason: Text) | maybe_sent
 
-fn read_results(file: cli.File) -> results.Results {
+fn read_report(file: cli.File) -> Report {
   bytes = io.read(file.path()) catch e { fail Failure.bad_input("{e}") }
-  results.read(bytes) catch problem { fail Failure.bad_input("{file.text()}, line 1: {problem}") }
+  day = results.read(bytes) catch problem {
+    fail Failure.bad_input("{file.text()}, line 1: {problem}")
+  }
+
+  (folder_or_name, name) = file.text().cut_last('/')
+  Report.new(name else folder_or_name, day)
+}
+
+fn parse_address(option: Str, given: Text?) -> smtp.Address {
+  text = given else fail Failure.bad_input("{option} is needed, except with --dry-run")
+  smtp.Address.parse(text) else fail Failure.bad_input("{option} has to be one email address")
+}
+
+fn show(body: Str) {
+  io.write_stdout(body) catch e {
+    fail Failure.not_sent("the mail's text couldn't be printed: {e}")
+  }
 }
 
 fn run(options: Options) {
-  report = Report.new(options.file.text(), read_results(options.file))
-  Console.print(report.draft().trim_end())
+  claim if options.dry_run { mail.send never called }
+  claim if succeeds and not options.dry_run { mail.send returned :accepted(_) }
+
+  report = read_report(options.file)
+  if options.dry_run { return show(report.draft()) }
+
+  lead = parse_address("--to", options.to)
+  sender = parse_address("--from", options.sender)
+  relay = delivery.relay(uses_tls: not options.no_tls) catch e { fail Failure.bad_input("{e}") }
+  body = report.draft()
+  show(body)
+  match delivery.send(relay, message.compose(report, body, sender, lead)) {
+    :sent => io.print_error("crimp-mailer: sent to {lead.as_str()}")
+    :not_sent(reason) => fail Failure.not_sent(reason)
+    :maybe_sent => fail Failure.maybe_sent
+  }
 }
 
-fn report_error(exit_code: u8, message: Str) -> u8 {
-  io.report(exit_code, "crimp-mailer: {system.unquoted_line(message)}")
+fn report_error(exit_code: u8, text: Str) -> u8 {
+  io.report(exit_code, "crimp-mailer: {system.unquoted_line(text)}")
 }
 
 fn main() -> u8 {
-  options = cli.read<Options>("crimp-mailer") catch e { return cli.report(e) }
+  options = cli.read<Options>("crimp-mailer", reject_repeats: true) catch e { return cli.report(e) }
   run(options) catch failure {
     return match failure {
-      :bad_input(message) => report_error(2, message)
+      :not_sent(reason) => report_error(1, "nothing was sent: {reason}")
+      :bad_input(reason) => report_error(2, reason)
+      :maybe_sent => report_error(
+        3,
+        "the relay didn't confirm the mail. Ask whether it came before you send it again",
+      )
     }
   }
 
