@@ -3,25 +3,30 @@ import cli
 import io
 import smtp
 import system
+import user
 import server/mail
 import ./delivery
 import ./message
+import ./notes
 import ./report { Report }
 import ./results
 
+// One run never sends a second mail, and starts no program but the editor.
 claim before mail.send(_, _, _) { not mail.send called }
+claim never uses programs except [user.any_editor]
 
 // Mails the line lead a day's continuity failures, grouped by crimp tool and cavity.
 data Options {
-  file: cli.File,  // the tester's CSV file
-  to: Text?,       // the line lead's address
-  sender: Text?,   // your own address
-  dry_run: Bool,   // print the mail's text, and send nothing
-  no_tls: Bool,    // don't use TLS, for a relay on this machine
+  file: cli.File,   // the tester's CSV file
+  to: Text?,        // the line lead's address
+  sender: Text?,    // your own address
+  add_notes: Bool,  // open the draft in $VISUAL or $EDITOR, to add notes
+  dry_run: Bool,    // print the mail's text, and send nothing
+  no_tls: Bool,     // don't use TLS, for a relay on this machine
 }
 
 Options is cli.Cli {
-  file as "FILE", to as "--to ADDRESS", sender as "--from ADDRESS"
+  file as "FILE", to as "--to ADDRESS", sender as "--from ADDRESS", add_notes as "-e --edit"
 }
 
 // The ways that a run can fail.
@@ -48,18 +53,54 @@ fn show(body: Str) {
   }
 }
 
+fn open_editor(text: Str) -> Text {
+  edited = user.any_editor(text, io.temp_folder(), ".txt") catch e { fail Failure.not_sent("{e}") }
+  match edited {
+    :saved(saved) => saved
+    :no_editor => fail Failure.bad_input("--edit needs VISUAL or EDITOR to name an editor")
+    :failed(status) => fail Failure.not_sent("the editor failed: {status}")
+    :draft_left(path, status) =>
+      fail Failure.not_sent("the editor failed: {status}. Your notes are in {path}")
+  }
+}
+
+// Returns the mail's text. It's printed first, so that the notes survive if it's refused here or by
+// the relay.
+fn prepare_body(draft: Str, add_notes: Bool) -> Text {
+  claim if succeeds {
+    if add_notes { notes.check(draft, result) is :has_notes } else { result == draft }
+  }
+
+  if not add_notes {
+    show(draft)
+    return draft
+  }
+
+  body = notes.without_instructions(open_editor(notes.with_instructions(draft)))
+  show(body)
+  match notes.check(draft, body) {
+    :has_notes => body
+    // This is also what happens when an editor returns before its window is closed.
+    :no_notes => fail Failure.not_sent("no notes were added. To send it as it is, leave out --edit")
+    :lost_line(line) =>
+      fail Failure.not_sent("this line of the report was changed or removed: {line}")
+  }
+}
+
 fn run(options: Options) {
   claim if options.dry_run { mail.send never called }
   claim if succeeds and not options.dry_run { mail.send returned :accepted(_) }
 
   report = read_report(options.file)
-  if options.dry_run { return show(report.draft()) }
+  if options.dry_run {
+    _ = prepare_body(report.draft(), options.add_notes)
+    return
+  }
 
   lead = parse_address("--to", options.to)
   sender = parse_address("--from", options.sender)
   relay = delivery.relay(uses_tls: not options.no_tls) catch e { fail Failure.bad_input("{e}") }
-  body = report.draft()
-  show(body)
+  body = prepare_body(report.draft(), options.add_notes)
   match delivery.send(relay, message.compose(report, body, sender, lead)) {
     :sent => io.print_error("crimp-mailer: sent to {lead.as_str()}")
     :not_sent(reason) => fail Failure.not_sent(reason)

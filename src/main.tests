@@ -121,3 +121,10 @@ test "a login goes only to the relay that it names, and only over TLS" with scen
     expect run_command("SMTP_LOGIN=qe:secret@{host} {send}").exit_code == 0
   })
 }
+
+test "--edit sends nothing if there's no editor" with scenarios {
+  with_tool(() => {
+    expect run_command("{send} --edit")
+      == failure(2, "--edit needs VISUAL or EDITOR to name an editor")
+  })
+}

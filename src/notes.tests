@@ -1,0 +1,21 @@
+const draft = "Flagged\n\nT1  3\nT2  1\n"
+
+expect without_instructions(with_instructions(draft)) == draft
+expect without_instructions(with_instructions("#3 die is worn\r\n")) == "#3 die is worn\n"
+
+test "a note can go anywhere" (place: u8, note: Text) {
+  var lines = draft.lines().map(line => copy line)
+  lines.insert(Int(place) % (lines.size + 1), "Note: {note}")
+  expect check(draft, lines.join("\n")) == :has_notes
+}
+
+test "what an editor changes by itself isn't a note" {
+  expect check(draft, each(draft, "Flagged \r\nT1  3\r\nT2  1", "\u{feff}{draft}\n\n")) == :no_notes
+}
+
+test "a line of the report can't be changed, removed or moved" {
+  expect check(draft, "Flagged\nT1  30\nT2  1\nA note") == :lost_line("T1  3")
+  expect check(draft, "Flagged\nT1  3\nA note") == :lost_line("T2  1")
+  expect check(draft, "Flagged\nT2  1\nT1  3\nA note") == :lost_line("T2  1")
+  expect check(draft, "") == :lost_line("Flagged")
+}

@@ -1,0 +1,41 @@
+#!/usr/bin/env python3
+"""Has the built program open its draft in stand-ins for an editor."""
+import os
+import relay
+
+with open("day.csv", "w") as file:
+    file.write("serial,connector,cavity,tool,result\nS1,J1,3,T1,FAIL\n")
+os.mkdir("drafts")
+
+
+def edit(script, *arguments):
+    with open("editor.sh", "w") as file:
+        file.write(script)
+    return relay.run("--no-tls", "--edit", *arguments, EDITOR="sh editor.sh", TMPDIR="drafts")
+
+
+add_note = 'printf "#3 die is worn.\\n.\\nReplace it.\\n" >> "$1"\n'
+draft = relay.run("--dry-run")[0].stdout
+with_note = draft + "#3 die is worn.\n.\nReplace it.\n"
+
+ended, [mail] = edit(add_note)
+assert ended.returncode == 0, ended
+assert relay.body(mail) == with_note
+assert "Replace it." in mail.get_body(("html",)).get_content()
+
+ended, mails = edit(add_note, "--dry-run")
+assert (ended.returncode, mails, ended.stdout) == (0, [], with_note), ended
+
+# A changed count isn't sent, and the notes aren't lost.
+ended, mails = edit(add_note + 'sed "/^T1 /s/1$/0/" "$1" > changed && cat changed > "$1"')
+assert (ended.returncode, mails) == (1, []), ended
+assert "changed or removed: T1 " in ended.stderr and "Replace it." in ended.stdout, ended
+
+for script, reason in [("true", "no notes were added"), ("exit 1", "the editor failed")]:
+    ended, mails = edit(script)
+    assert (ended.returncode, mails) == (1, []) and reason in ended.stderr, ended
+assert os.listdir("drafts") == []
+
+ended, mails = edit(add_note + "exit 1")
+[left] = os.listdir("drafts")
+assert (ended.returncode, mails) == (1, []) and left in ended.stderr, ended
