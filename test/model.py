@@ -1,0 +1,80 @@
+#!/usr/bin/env python3
+"""Compares the mail with a plain reading of the spec, on random days and on one very large one."""
+import collections
+import random
+import re
+import time
+import relay
+
+Row = collections.namedtuple("Row", "line serial connector cavity tool result crimped_at")
+
+
+def write_day(seed, serial_count, cavity_count, tool_count, failure_rate, is_timed):
+    """Writes day.csv, and returns its readable rows and the numbers of its other lines."""
+    rng = random.Random(seed)
+    serials = [f"S{n}" for n in range(serial_count)]
+    tests = serials + rng.choices(serials, k=serial_count // 4)
+    rng.shuffle(tests)
+    rows, unreadable = [], []
+    with open("day.csv", "w") as file:
+        print("serial,connector,cavity,tool,result" + ",crimped_at" * is_timed, file=file)
+        for serial in tests:
+            for n in range(cavity_count):
+                tool = rng.randrange(tool_count) if rng.random() < 0.1 else n % tool_count
+                row = Row(
+                    len(rows) + len(unreadable) + 2, serial, f"J{n % 2}", str(n // 2), f"T{tool}",
+                    "FAIL" if rng.random() < failure_rate else "PASS",
+                    f"2027-01-07 06:{rng.randrange(60):02}" if is_timed else "")
+                text = ",".join(row[1:] if is_timed else row[1:-1])
+                if rng.random() < 0.03:
+                    unreadable.append(row.line)
+                    text = rng.choice([text[:5], '"' + text, text + ","])
+                else:
+                    rows.append(row)
+                print(text, file=file)
+    return rows, unreadable
+
+
+def flagged_cavities(rows, failures):
+    orders = collections.defaultdict(dict)
+    for row in sorted(rows, key=lambda row: row.crimped_at):
+        orders[row.tool].setdefault(row.serial)
+    failed = collections.defaultdict(set)
+    for row in failures:
+        failed[row.tool, row.connector, row.cavity].add(row.serial)
+    return {
+        key for key, serials in failed.items()
+        if "FFF" in "".join("F" if serial in serials else "." for serial in orders[key[0]])
+    }
+
+
+def check(*shape):
+    rows, unreadable = write_day(*shape)
+    started = time.monotonic()
+    ended, [mail] = relay.run("--no-tls")
+    seconds = time.monotonic() - started
+    assert ended.returncode == 0, (shape, ended.stderr)
+    body, sheets = relay.body(mail), relay.sheets(mail)
+
+    latest = {(row.serial, row.connector, row.cavity): row for row in rows}
+    failures = sorted(row for row in latest.values() if row.result == "FAIL")
+    assert [cells[:6] for cells in sheets["failing-rows.csv"][1:]] == [
+        [str(row.line), *row[1:6]] for row in failures], shape
+    assert [int(cells[0]) for cells in sheets.get("unreadable-rows.csv", [])[1:]] == unreadable, shape
+
+    counts = collections.Counter((row.tool, row.connector, row.cavity) for row in failures)
+    table = re.findall(r"^(T\d+) +(J\d) +(\d+) +([\d,]+)$", body, re.M)
+    assert sorted(table) == sorted((*key, f"{count:,}") for key, count in counts.items()), shape
+    assert not failures or re.search(rf"^Total +{len(failures):,}$", body, re.M), shape
+
+    flagged = flagged_cavities(rows, failures)
+    assert sorted(re.findall(r"^- (T\d+): (J\d) cavity (\d+)", body, re.M)) == sorted(flagged), shape
+    assert f": {len({tool for tool, _, _ in flagged})} tool" in mail["Subject"], shape
+    return bool(flagged), len(rows) + len(unreadable), seconds
+
+
+were_flagged = {check(seed, 8, 4, 2, 0.4, seed % 2 == 0)[0] for seed in range(100)}
+assert were_flagged == {True, False}
+
+_, row_count, seconds = check(0, 4000, 100, 20, 0.1, True)
+print(f"{row_count:,} rows took {seconds:.1f} s")
