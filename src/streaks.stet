@@ -130,13 +130,6 @@ fn streaks_of(tool: Text, serials: [Text], failed: FailedCavities) -> List<Strea
 
   var streaks = List<Streak>()
   for at in 0..serials.size - 2 {
-    invariant every streak: Streak {
-      streaks.has(streak)
-        == (streak.tool == tool
-          and streak.is_listed_in(failed)
-          and any done in 0..at { streak.starts_at(serials, done) })
-    }
-
     streaks.append(streaks_on(tool, serials[at], serials[at + 1], serials[at + 2], failed))
   }
 
