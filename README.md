@@ -44,12 +44,12 @@ Proved, for every input on which the program doesn't crash:
   failures.
 - A tool is found to be flagged if and only if one of its cavities has such a failure on three
   consecutive serials of that tool. Those are always three different serials.
-- A run sends at most one mail, and a dry run sends none. A run that sends goes on to succeed only if
-  the relay accepted the mail.
+- A run sends at most one mail, and a dry run sends none. Any other run succeeds only if the relay
+  accepted the mail.
 
 Checked on every edit: the report's lines are all still there, in order. The check itself is tested.
 
 Only tested: reading a line's cells, wording the findings as the mail's text, writing the sheets as
-CSV and attaching them, the editor, and the talk with the relay. The built program's mail is compared
-with a plain model on random days, and on one of 500,000 rows, which takes about a second and 500 MB.
-TLS and logins have only been tried with a simulated relay.
+CSV and attaching them, the editor, the talk with the relay, and the exit codes. The built program's
+mail is compared with a plain model on random days, and on one of 500,000 rows, which takes about a
+second and 500 MB. TLS and logins have only been tried with a simulated relay.
