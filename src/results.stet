@@ -1,7 +1,10 @@
 // Reads the continuity tester's file, which is CSV with a header and one line for each tested
 // cavity.
 import csv
+import system
 import zone
+
+part results_spec
 
 // One position in one connector.
 pub data Cavity { connector: Text, position: Text }
@@ -61,6 +64,12 @@ Problem is Shown {
 
 // What the header says about the rows below it.
 type Layout { separator: csv.Separator, names: List<Text>, indexes: Map<Column, Size> }
+  claim every _, index in @indexes { index < @names.size }
+  // Each column that we use is named just once, and its index is that name's.
+  claim every column: Column, index, name in @names {
+    (@indexes.get(column) == index) == column.is_named(name)
+  }
+  claim every column: Column { column is :crimped_at or @indexes.has(column) }
 
 // Fails only if the header, on line 1, can't be used.
 pub fn read(file: [u8]) -> Results {
@@ -69,6 +78,14 @@ pub fn read(file: [u8]) -> Results {
     every index, line in file.split('\n').list() {
       result.times_listed(index + 1) == if index == 0 or line.trim().is_empty() { 0 } else { 1 }
     }
+  }
+
+  // The header alone decides whether the file is read, and how.
+  claim succeeds
+    == is_header(file.parts('\n')[0], csv.guess_separator(file.parts('\n')[0].utf8_lossy()))
+  claim if succeeds {
+    read_header(file.parts('\n')[0]) returns layout
+      and result.is_read_from(file.parts('\n'), layout)
   }
 
   lines = file.split('\n').list()
@@ -85,6 +102,10 @@ pub fn read(file: [u8]) -> Results {
       results.times_listed(at + 1)
         == if 0 < at < index and not each_line.trim().is_empty() { 1 } else { 0 }
     }
+
+    invariant results.is_read_from(lines, layout)
+    invariant every row in results.rows { row.line <= index }
+    invariant every row in results.unreadable { row.line <= index }
 
     if index == 0 or line.trim().is_empty() { continue }
     row = layout.read_row(index + 1, line) catch problem {
@@ -104,12 +125,30 @@ spec fn Results.times_listed(self, line: Int) -> Int {
 }
 
 fn read_header(line: [u8]) -> Layout {
+  claim succeeds == is_header(line, csv.guess_separator(line.utf8_lossy()))
+  claim if succeeds {
+    result.separator == csv.guess_separator(line.utf8_lossy())
+      and are_same(result.names, cells_on(line, result.separator))
+  }
+
   if line.trim().is_empty() { fail Problem.no_header }
   separator = csv.guess_separator(line.utf8_lossy())
   names = split_cells(line, separator)
   var indexes = Map<Column, Size>()
   for index, name in names {
+    invariant every _, at in indexes { at < index }
+    invariant every column: Column {
+      every at in 0..index { (indexes.get(column) == at) == column.is_named(names[at]) }
+    }
+
     column = Column.from_name(name.trim().lower_ascii()) else continue
+    prove column.is_named(names[index])
+    prove if indexes.get(column) is some(at) {
+      column.is_named(names[at])
+        and column.is_named(cells_on(line, separator)[at])
+        and column.is_named(cells_on(line, separator)[index])
+    }
+
     if indexes.has(column) { fail Problem.repeated_column(column) }
     indexes[column] = index
   }
@@ -118,11 +157,18 @@ fn read_header(line: [u8]) -> Layout {
     if column is not :crimped_at and not indexes.has(column) { fail Problem.missing_column(column) }
   }
 
+  prove every column: Column {
+    if indexes.get(column) is some(at) { column.is_named(cells_on(line, separator)[at]) }
+  }
+
   Layout { separator, names, indexes }
 }
 
 // Each line is parsed alone, so that a stray quote can't swallow the rows below it.
 fn split_cells(line: [u8], separator: csv.Separator) -> List<Text> {
+  claim succeeds == is_csv(line, separator)
+  claim if succeeds { are_same(result, cells_on(line, separator)) }
+
   text = line.utf8() else fail Problem.not_utf8
   var reader = csv.reader(text.trim_suffix("\r"), separator)
   _ = reader.next() catch e { fail Problem.not_csv(e.kind) }
@@ -130,7 +176,8 @@ fn split_cells(line: [u8], separator: csv.Separator) -> List<Text> {
 }
 
 fn Layout.read_row(self, line_number: Int, line: [u8]) -> Row {
-  claim if succeeds { result.line == line_number }
+  claim succeeds == @is_readable(line)
+  claim if succeeds { result.line == line_number and @says(line, result) }
 
   cells = split_cells(line, @separator)
   if cells.size != @names.size { fail Problem.wrong_cell_count(cells.size, @names.size) }
@@ -141,7 +188,7 @@ fn Layout.read_row(self, line_number: Int, line: [u8]) -> Row {
     tool: @value(cells, :tool),
     has_failed: is_failure(@value(cells, :result)),
     crimped_at: if @indexes.has(:crimped_at) {
-      parse_time(@value(cells, :crimped_at))
+      parse_time(@value(cells, :crimped_at)) else fail Problem.bad_time
     } else {
       none
     },
@@ -150,9 +197,15 @@ fn Layout.read_row(self, line_number: Int, line: [u8]) -> Row {
 }
 
 fn Layout.value(self, cells: [Text], column: Column) -> Text {
+  claim succeeds == is_value(cells[@indexes[column]].trim())
+  claim if succeeds { result == cells[@indexes[column]].trim() }
+
   value = cells[@indexes[column]].trim()
   if value.is_empty() { fail Problem.blank_cell(column) }
   for char in value.chars {
+    invariant value.chars.remaining().any(each => each.is_unsafe_to_print())
+      == _rest.chars.remaining().any(each => each.is_unsafe_to_print())
+
     if char.is_unsafe_to_print() { fail Problem.control_character(column) }
   }
 
@@ -160,6 +213,9 @@ fn Layout.value(self, cells: [Text], column: Column) -> Text {
 }
 
 fn is_failure(word: Str) -> Bool {
+  claim succeeds == (is_word(word, "PASS") or is_word(word, "FAIL"))
+  claim if succeeds { result == is_word(word, "FAIL") }
+
   match word.upper_ascii() {
     "FAIL" => true
     "PASS" => false
@@ -168,8 +224,8 @@ fn is_failure(word: Str) -> Bool {
 }
 
 // Times are only compared with each other, so one with no offset can be taken as UTC.
-fn parse_time(text: Str) -> Moment {
-  parsed = zone.parse_iso8601(text) else fail Problem.bad_time
+fn parse_time(text: Str) -> Moment? {
+  parsed = try zone.parse_iso8601(text)
   local = parsed.local_time()
   parsed.moment() else local.date.at(local.time)
 }

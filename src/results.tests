@@ -65,3 +65,16 @@ test "damage to one byte of a row loses no row" (position: u8, byte: u8) {
   expect found.rows.size + found.unreadable.size
     == 2 + row.split('\n').filter(part => not part.is_empty()).size
 }
+
+test "an unreadable row keeps its whole text, however long" {
+  text = " S2,{"é".repeat(each(60, 5000))},end "
+  expect read("{header}{text}\r\n").unreadable.map(row => row.text) == [text]
+}
+
+test "serials, connectors, cavities and tools are read as they're written" {
+  value = each("h1", "H1", "03", "H-1", "H  1", "é1", "9".repeat(300)[..])
+  [row] = read("{header}{value},{value},{value},{value},FAIL").rows else panic("there's one row")
+  expect [row.serial, row.cavity.connector, row.cavity.position, row.tool].all(
+    cell => cell == value
+  )
+}

@@ -18,6 +18,11 @@ test "a pass on another cavity doesn't hide a failure" {
   expect counted_lines(["S1,J1,3,T1,FAIL", "S1,J1,4,T1,PASS", "S1,J2,3,T1,PASS"]) == [2]
 }
 
+test "a pass on a serial or cavity that's only spelled alike doesn't hide a failure" {
+  pass = each("h1,J1,3,T1,PASS", "H01,J1,3,T1,PASS", "H1,j1,3,T1,PASS", "H1,J1,03,T1,PASS")
+  expect counted_lines(["H1,J1,3,T1,FAIL", pass]) == [2]
+}
+
 test "failures are grouped by tool and cavity, with the worst first" {
   day = day_of([
     "S1,J1,10,T1,FAIL",
