@@ -32,7 +32,8 @@
 - Column names, PASS and FAIL can be in any case. Serials, connectors, cavities and tools are compared
   exactly, apart from spaces around them, so `03` isn't `3`.
 - A row is unreadable if it isn't UTF-8 or CSV, has more or fewer cells than the header, has another
-  result or a bad time, or has a blank or a control character in a column that we use.
+  result or a bad time, or has a blank or a control character in a column that we use. A date with no
+  time of day is a bad time.
 - An unreadable row takes no part in the findings: it doesn't replace an earlier result, or give its
   serial a place in a tool's order. The mail warns of that, and quotes the start of the first 20.
 - A retest replaces the earlier result even if another tool made the new crimp. A failure counts

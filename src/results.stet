@@ -225,6 +225,10 @@ fn is_failure(word: Str) -> Bool {
 
 // Times are only compared with each other, so one with no offset can be taken as UTC.
 fn parse_time(text: Str) -> Moment? {
+  // The library takes a date alone for midnight, which would put its serial first in the day's
+  // order.
+  if not (text.has(' ') or text.has('T') or text.has('t')) { return none }
+
   parsed = try zone.parse_iso8601(text)
   local = parsed.local_time()
   parsed.moment() else local.date.at(local.time)

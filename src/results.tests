@@ -46,9 +46,22 @@ test "a lone CR can't hide a second row on the line" {
 }
 
 test "where there are crimp times, a row needs one" {
-  time = each("", "06:30", "2027-02-30 06:30:00")
+  time = each("", "06:30", "2027-02-30 06:30:00", "2027-01-07", "20270107")
   found = read("serial,connector,cavity,tool,result,crimped_at\nS1,J1,3,T1,FAIL,{time}")
   expect found.rows == [] and found.unreadable.size == 1
+}
+
+test "a crimp time is the moment that it names, to the second or less" {
+  (text, expected) = each(
+    ("2027-01-07 06:30:15", "2027-01-07T06:30:15.000Z"),
+    ("2027-01-07 18:30", "2027-01-07T18:30:00.000Z"),
+    ("2027-01-07 00:00:00", "2027-01-07T00:00:00.000Z"),
+    ("2027-01-07t06:30:15.25", "2027-01-07T06:30:15.250Z"),
+    ("2027-01-07T00:30+01:00", "2027-01-06T23:30:00.000Z"),
+    ("9999-12-31 23:59:59", "9999-12-31T23:59:59.000Z"),
+  )
+
+  expect parse_time(text).map(moment => "{moment}") == expected
 }
 
 expect parse_time("2027-01-07 06:30:00") == parse_time("2027-01-07T07:30+01:00")
