@@ -16,21 +16,78 @@ pub fn without_instructions(edited: Str) -> Text {
 }
 
 pub fn check(draft: Str, edited: Str) -> Verdict {
+  claim (result is :has_notes)
+    == (keeps_lines(edited, draft) and filled_lines(edited).size > filled_lines(draft).size)
+  claim (result is :lost_line(_)) == not keeps_lines(edited, draft)
+
+  // No line of the report goes missing, whatever it holds.
+  claim if result is not :lost_line(_) {
+    every line in draft.lines() {
+      line.trim().is_empty() or edited.lines().any(kept => kept.trim() == line.trim())
+    }
+  }
+
   compare(significant_lines(draft), significant_lines(edited))
 }
 
 // Editors change blank lines, line endings and trailing spaces without being asked.
 fn significant_lines(text: Str) -> List<Str> {
+  claim bytes_of(result) == filled_lines(text)
+
   text.lines().map(line => line.trim()).filter(line => not line.is_empty())
 }
 
 // The draft's lines all have to be there, in order.
 fn compare(draft: [Str], edited: [Str]) -> Verdict {
+  claim (result is :lost_line(_)) == not is_subsequence(bytes_of(draft), bytes_of(edited))
+  claim (result is :has_notes)
+    == (is_subsequence(bytes_of(draft), bytes_of(edited)) and edited.size > draft.size)
+
   var found = 0
-  for line in edited {
+  for at, line in edited {
+    invariant found <= draft.size
+    invariant is_subsequence(bytes_of(draft), bytes_of(edited))
+      == is_subsequence(bytes_of(draft)[found..], bytes_of(edited)[at..])
+
+    proof first_match_will_do(bytes_of(draft)[found..], bytes_of(edited)[at..])
     if found < draft.size and line == draft[found] { found += 1 }
   }
 
   if found < draft.size { return :lost_line(draft[found]) }
   if edited.size > draft.size { :has_notes } else { :no_notes }
 }
+
+// Every line of the draft is in the edited text, in order.
+pub spec fn keeps_lines(edited: Str, draft: Str) -> Bool {
+  is_subsequence(filled_lines(draft), filled_lines(edited))
+}
+
+spec fn filled_lines(text: Str) -> [[u8]] {
+  text.lines().map(line => line.trim()).filter(line => line.size > 0)
+}
+
+// Whether deleting some of `lines` leaves `wanted`.
+spec fn is_subsequence(wanted: [[u8]], lines: [[u8]]) -> Bool {
+  decreases lines.size
+  claim if result {
+    wanted.size <= lines.size and every line in wanted { lines.has(line) }
+  }
+
+  if wanted.is_empty() { return true }
+  if lines.is_empty() { return false }
+  is_subsequence(wanted, lines[1..])
+    or (wanted[0] == lines[0] and is_subsequence(wanted[1..], lines[1..]))
+}
+
+// Taking the first line that matches never spoils a match for the rest.
+proof fn first_match_will_do(wanted: [[u8]], lines: [[u8]]) {
+  claim if wanted.size > 0 and lines.size > 0 and is_subsequence(wanted, lines) {
+    is_subsequence(wanted[1..], lines[1..])
+  }
+
+  decreases lines.size
+
+  if lines.size > 0 { first_match_will_do(wanted, lines[1..]) }
+}
+
+spec fn bytes_of(lines: [Str]) -> [[u8]] { lines.map(line => line.bytes) }

@@ -1,3 +1,6 @@
+import ./report { Report }
+import ./samples { day_of }
+
 const draft = "Flagged\n\nT1  3\nT2  1\n"
 
 expect without_instructions(with_instructions(draft)) == draft
@@ -19,3 +22,21 @@ test "a line of the report can't be changed, removed or moved" {
   expect check(draft, "Flagged\nT2  1\nT1  3\nA note") == :lost_line("T2  1")
   expect check(draft, "") == :lost_line("Flagged")
 }
+
+// This has every kind of line: a flag, the table, quoted unreadable rows and a count of the rest.
+fn full_draft() -> Text {
+  failures: List<Str> = ["S1,J1,3,#1,FAIL", "S2,J1,3,#1,FAIL", "S3,J1,3,#1,FAIL"]
+  Report.new("day.csv", day_of(failures + List.filled(21, "S4,J1"))).draft()
+}
+
+test "no kind of line in a real draft can be changed or removed" {
+  full = full_draft()
+  lines = full.lines().filter(line => not line.is_empty())
+  at = each(0..lines.size)
+  line = lines[at]
+  replacement: Text = each("", "{line}0", "# {line}", copy line.first_bytes(line.size - 1))
+  edited = "{lines[..at].join("\n")}\n{replacement}\n{lines[at + 1..].join("\n")}\nA note"
+  expect check(full, edited) == :lost_line(line)
+}
+
+expect without_instructions(with_instructions(full_draft())) == full_draft()

@@ -5,6 +5,7 @@ import relay
 
 with open("day.csv", "w") as file:
     file.write("serial,connector,cavity,tool,result\nS1,J1,3,T1,FAIL\n")
+    file.write("S1,J1,4,T2,FAIL\nS2,J1,4,T2,FAIL\nS3,J1,4,T2,FAIL\nS4,J1\n")
 os.mkdir("drafts")
 
 
@@ -30,6 +31,12 @@ assert (ended.returncode, mails, ended.stdout) == (0, [], with_note), ended
 ended, mails = edit(add_note + 'sed "/^T1 /s/1$/0/" "$1" > changed && cat changed > "$1"')
 assert (ended.returncode, mails) == (1, []), ended
 assert "changed or removed: T1 " in ended.stderr and "Replace it." in ended.stdout, ended
+
+# Nor is a draft without its flagged cavity, or without its unreadable row.
+for start in ["- T2: J1 cavity 4", "- Line 6"]:
+    ended, mails = edit(add_note + f'sed "/^{start}/d" "$1" > changed && cat changed > "$1"')
+    assert (ended.returncode, mails) == (1, []), ended
+    assert f"changed or removed: {start}" in ended.stderr, ended
 
 for script, reason in [("true", "no notes were added"), ("exit 1", "the editor failed")]:
     ended, mails = edit(script)
