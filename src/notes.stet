@@ -1,4 +1,5 @@
 // Lets the engineer add notes anywhere in the draft, but not change what it reports.
+import ./substrings
 
 const instructions = """
   # Add notes on lines of their own, and leave the report's lines as they are.
@@ -11,7 +12,15 @@ pub fn with_instructions(draft: Str) -> Text { "{instructions}\n\n{draft}" }
 
 // Only our own lines are removed, since a note may well start with "#3 die".
 pub fn without_instructions(edited: Str) -> Text {
+  claim keeps_notes(result, edited)
+
   kept = edited.lines().filter(line => not instructions.lines().has(line.trim_end()))
+  prove every at in 0..kept.size { "{kept.join("\n").trim()}\n".contains(kept[at].trim()) } by {
+    substrings.join_contains(bytes_of(kept), "\n", at)
+    substrings.trimmed_contains(kept.join("\n"), kept[at])
+    substrings.still_contains([], kept.join("\n").trim(), "\n", kept[at].trim())
+  }
+
   "{kept.join("\n").trim()}\n"
 }
 
@@ -55,6 +64,13 @@ fn compare(draft: [Str], edited: [Str]) -> Verdict {
 
   if found < draft.size { return :lost_line(draft[found]) }
   if edited.size > draft.size { :has_notes } else { :no_notes }
+}
+
+// Every line that the editor saved is in the mail's text, apart from our instructions.
+pub spec fn keeps_notes(body: Str, edited: Str) -> Bool {
+  every line in edited.lines() {
+    instructions.lines().has(line.trim_end()) or body.contains(line.trim())
+  }
 }
 
 // Every line of the draft is in the edited text, in order.

@@ -12,6 +12,12 @@ test "a note can go anywhere" (place: u8, note: Text) {
   expect check(draft, lines.join("\n")) == :has_notes
 }
 
+test "notes are kept as they were written, even ones that look like ours" {
+  notes = "# Add notes\n  - Die 3 is worn\n\n{"é".repeat(2000)}\nT1  3\nT1  3\n"
+  expect without_instructions(with_instructions(draft + notes)) == draft + notes
+  expect without_instructions(notes + with_instructions(draft)) == "{notes}\n{draft}"
+}
+
 test "what an editor changes by itself isn't a note" {
   expect check(draft, each(draft, "Flagged \r\nT1  3\r\nT2  1", "\u{feff}{draft}\n\n")) == :no_notes
 }
