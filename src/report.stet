@@ -3,6 +3,7 @@ import printf
 import unicode
 import ./results { Cavity, Results }
 import ./streaks { Streak, crimp_order, is_streak }
+import ./substrings
 import ./tally { Tally, standing_failures }
 
 pub const failures_sheet_name = "failing-rows.csv"
@@ -11,6 +12,8 @@ pub const unreadable_sheet_name = "unreadable-rows.csv"
 // The sheet has every unreadable row in full, so the draft only needs enough to show what's wrong.
 const max_quoted_rows = 20
 const max_quoted_bytes = 120
+
+const table_alignments: List<unicode.Align> = [:left, :left, :left, :right]
 
 pub type Report { file_name: Text, day: Results, tally: Tally, streaks: List<Streak> }
   claim @tally.failures == standing_failures(@day.rows)
@@ -46,7 +49,10 @@ pub fn Report.has_unreadable_rows(self) -> Bool { not @day.unreadable.is_empty()
 // A header, and then each failing row that counts, after its line number.
 pub fn Report.failures_sheet(self) -> List<List<Text>> {
   claim result.size == standing_failures(@day.rows).size + 1
-  claim every at, row in standing_failures(@day.rows) { result[at + 1][1..] == row.cells }
+  claim result[0][1..] == @day.column_names
+  claim every at, row in standing_failures(@day.rows) {
+    result[at + 1][0] == "{row.line}" and result[at + 1][1..] == row.cells
+  }
 
   var sheet: List<List<Text>> = [["line"] + @day.column_names]
   for row in @tally.failures { sheet.push(["{row.line}"] + row.cells) }
@@ -55,7 +61,7 @@ pub fn Report.failures_sheet(self) -> List<List<Text>> {
 
 pub fn Report.unreadable_sheet(self) -> List<List<Text>> {
   claim result.size == @day.unreadable.size + 1
-  claim every at, row in @day.unreadable { result[at + 1][2] == row.text }
+  claim every at, row in @day.unreadable { result[at + 1] == ["{row.line}", row.reason, row.text] }
 
   var sheet: List<List<Text>> = [["line", "reason", "text"]]
   for row in @day.unreadable { sheet.push(["{row.line}", row.reason, row.text]) }
@@ -63,6 +69,12 @@ pub fn Report.unreadable_sheet(self) -> List<List<Text>> {
 }
 
 pub fn Report.subject(self) -> Text {
+  claim if @day.rows.size > 0 {
+    result.contains(
+      ": {@flagged_tools().size.with_noun("tool")} flagged, {standing_failures(@day.rows).size.with_noun("failure")}"
+    )
+  }
+
   var subject = "Crimp faults in {@file_name}: "
   if @day.rows.is_empty() {
     subject.add("no results were read")
@@ -80,6 +92,9 @@ pub fn Report.subject(self) -> Text {
 }
 
 pub fn Report.draft(self) -> Text {
+  claim result.contains(@flags()) and result.contains(@summary_table())
+  claim if @day.unreadable.size > 0 { result.contains(@unreadable_list()) }
+
   var paragraphs: List<Text> = [
     "Crimp faults in {@file_name}: {@day.rows.size.with_noun("row")} read.\n",
     @flags(),
@@ -87,19 +102,34 @@ pub fn Report.draft(self) -> Text {
     order_note(@day.has_crimp_times),
   ]
   if @has_unreadable_rows() { paragraphs.push(@unreadable_list()) }
+  prove every at in 0..paragraphs.size { paragraphs.join("\n").contains(paragraphs[at]) } by {
+    substrings.join_contains(paragraphs.map(paragraph => paragraph.bytes), "\n", at)
+  }
+
+  prove paragraphs[1] == @flags() and paragraphs[2] == @summary_table()
+  prove if @day.unreadable.size > 0 { paragraphs[4] == @unreadable_list() }
   paragraphs.join("\n")
 }
 
 // Names each flagged tool, with the first streak of each cavity that flags it.
 fn Report.flags(self) -> Text {
+  claim result
+    == if @first_streaks().is_empty() {
+      "No tool is flagged.\n"
+    } else {
+      "{@flagged_tools().size.with_noun("tool is", "tools are")} flagged, for a cavity that failed on three consecutive serials:\n"
+        + @first_streaks().flat_map(streak => flag_line(streak))
+    }
+
   tools = @flagged_tools()
   if tools.is_empty() { return "No tool is flagged.\n" }
 
   var text = "{tools.size.with_noun("tool is", "tools are")} flagged, for a cavity that failed on three consecutive serials:\n"
-  var shown = Set<(Text, Cavity)>()
-  for Streak { tool, cavity, first, second, third } in @streaks {
-    if shown.has((tool, cavity)) { continue }
-    shown.add((tool, cavity))
+  spec heading = text
+  shown = @first_streaks()
+  for at, Streak { tool, cavity, first, second, third } in shown {
+    invariant text == heading + shown[..at].flat_map(streak => flag_line(streak))
+
     text.add(
       "- {tool}: {cavity.connector} cavity {cavity.position} failed on {first}, {second} and {third}\n"
     )
@@ -108,8 +138,61 @@ fn Report.flags(self) -> Text {
   text
 }
 
+spec fn flag_line(streak: Streak) -> [u8] {
+  "- {streak.tool}: {streak.cavity.connector} cavity {streak.cavity.position} failed on {streak.first}, {streak.second} and {streak.third}\n"
+}
+
+fn Report.first_streaks(self) -> List<Streak> {
+  // No tool is blamed without a streak, and no cavity that has one is left out.
+  claim every streak in result { @streaks.has(streak) }
+  claim every streak in @streaks {
+    any first in result { first.tool == streak.tool and first.cavity == streak.cavity }
+  }
+
+  var firsts = List<Streak>(), seen = Set<(Text, Cavity)>()
+  for at, streak in @streaks {
+    invariant every first in firsts { @streaks.has(first) }
+    invariant every key in seen {
+      any first in firsts { first.tool == key.0 and first.cavity == key.1 }
+    }
+
+    invariant every each in @streaks[..at] { seen.has((each.tool, each.cavity)) }
+
+    if seen.has((streak.tool, streak.cavity)) { continue }
+    seen.add((streak.tool, streak.cavity))
+    firsts.push(streak)
+  }
+
+  firsts
+}
+
 fn Report.summary_table(self) -> Text {
+  claim if standing_failures(@day.rows).size > 0 {
+    result.ends_with(unicode.format_table(@table_rows(), table_alignments))
+  } else {
+    result == "No failures were counted.\n"
+  }
+
   if @tally.failures.is_empty() { return "No failures were counted.\n" }
+
+  "Only the latest result of a retest counts. The failing rows are in {failures_sheet_name}.\n\n"
+    + unicode.format_table(@table_rows(), table_alignments)
+}
+
+// A header, a row for each group, and the total.
+fn Report.table_rows(self) -> List<List<Text>> {
+  claim result.size == @tally.groups.size + 2
+  claim every at, group in @tally.groups {
+    result[at + 1] == [
+      group.tool,
+      group.cavity.connector,
+      group.cavity.position,
+      decimal_with_commas(group.failure_count),
+    ]
+  }
+
+  claim result[result.size - 1][3]
+    == decimal_with_commas(@tally.groups.sum(group => group.failure_count))
 
   var rows: List<List<Text>> = [["Tool", "Connector", "Cavity", "Failures"]]
   for group in @tally.groups {
@@ -122,8 +205,7 @@ fn Report.summary_table(self) -> Text {
   }
 
   rows.push(["Total", "", "", @tally.failures.size.with_commas()])
-  "Only the latest result of a retest counts. The failing rows are in {failures_sheet_name}.\n\n"
-    + unicode.format_table(rows, [:left, :left, :left, :right])
+  rows
 }
 
 table order_note(has_crimp_times: Bool) -> Str {
@@ -132,6 +214,8 @@ table order_note(has_crimp_times: Bool) -> Str {
 }
 
 fn Report.unreadable_list(self) -> Text {
+  claim result.starts_with("{@day.unreadable.size.with_noun("row")} couldn't be read")
+
   count = @day.unreadable.size
   var text = "{count.with_noun("row")} couldn't be read, and may change the findings above. See {unreadable_sheet_name}.\n"
   for row in @day.unreadable.first_items(max_quoted_rows) {

@@ -65,3 +65,27 @@ test "the draft says when crimp times gave the order" {
   report = Report.new("day.csv", timed_day_of(["S1,J1,3,T1,PASS,2027-01-07 06:30"]))
   expect report.draft().ends_with("comes from the file's crimp times.\n")
 }
+
+test "the draft quotes the start of a long unreadable row, and the sheet has all of it" {
+  (text, quoted) = each<(Text, Text)>(
+    ("x".repeat(120), "x".repeat(120)),
+    ("x".repeat(121), "{"x".repeat(120)}..."),
+    ("x{"é".repeat(500)}", "x{"é".repeat(59)}..."),
+  )
+
+  report = report_of([text])
+  reason = "it has 1 cell, and the header has 5"
+  expect report.draft().ends_with("- Line 2, as {reason}: {quoted}\n")
+  expect report.unreadable_sheet() == [["line", "reason", "text"], ["2", reason, text]]
+}
+
+test "a tool with two bad cavities is one flag, and two tools with the same one are two" {
+  (second, expected) = each(("4,T1", "1 tool"), ("3,T2", "2 tools"))
+  var rows = List<Text>()
+  for serial in ["A", "B", "C"] { rows.push("{serial},J1,3,T1,FAIL") }
+  for serial in ["D", "E", "F"] { rows.push("{serial},J1,{second},FAIL") }
+  report = report_of(rows.map(row => row[..]))
+  expect report.subject() == "Crimp faults in day.csv: {expected} flagged, 6 failures"
+  expect report.draft().count(" failed on A, B and C\n") == 1
+  expect report.draft().count(" failed on D, E and F\n") == 1
+}
