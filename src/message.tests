@@ -1,3 +1,5 @@
+import html
+import printf
 import ./samples { day_of }
 
 fn mail_for(rows: [Str]) -> smtp.Mail {
@@ -37,7 +39,7 @@ test "a file with no results doesn't pass for a clean day" {
 test "a cell can't become a formula, a number or markup" {
   mail = mail_for(["007,=A1,3,<b>,FAIL"])
   expect csv.rows(sheets_of(mail)[0].1, ',')[1] == ["2", "'007", "'=A1", "3", "<b>", "FAIL"]
-  expect mail.html is some(html) and html.text().contains("&lt;b&gt;")
+  expect mail.html is some(page) and page.text().contains("&lt;b&gt;")
 }
 
 test "the body quotes the first unreadable rows, and the sheet has them all" {
@@ -48,4 +50,17 @@ test "the body quotes the first unreadable rows, and the sheet has them all" {
 
 test "whatever the rows hold, the mail can be written" (rows: List<Text>) {
   mail_for(rows.map(row => row[..])).validate()
+}
+
+test "the HTML shows just the mail's text" (line: Text) {
+  body = "<b> &amp; {printf.replace_control_chars(line)}\n  T1\n"
+  page = as_html(body)
+  escaped = page.text().trim_prefix("<pre style='white-space: pre-wrap'>").trim_suffix("</pre>")
+  expect not escaped.has('<') and html.unescape(escaped) == body
+}
+
+test "an unreadable row reads back whole from its sheet" (cells: List<Text>) {
+  text = "={cells.join(",").replace("\n", "")},,,,,,x"
+  sheet = csv.rows(sheets_of(mail_for([text]))[1].1, ',')
+  expect sheet.size == 2 and csv.unescape_formula(sheet[1][2]) == text
 }
