@@ -8,12 +8,45 @@ import server/mail
 import ./delivery
 import ./message
 import ./notes
-import ./report { Report }
+import ./report { Report, failures_sheet_name, unreadable_sheet_name }
 import ./results
 
-// One run never sends a second mail, and starts no program but the editor.
+// One run never sends a second mail, makes no other connection, and starts no program but the
+// editor.
 claim before mail.send(_, _, _) { not mail.send called }
 claim never uses programs except [user.any_editor]
+claim never uses network except [mail.send, network.io]
+
+// The relay is given the report of the file that was named, for the lead alone. Its text is the
+// draft, or else has all of the draft and all that the editor saved.
+claim before mail.send(_, sent, _) {
+  any cli.read<Options>(_, _, _, _, _) returned options {
+    any read_report(file) returned report {
+      file.path() == options.file.path()
+        and options.to is some(to)
+        and smtp.Address.parse(to) is some(lead)
+        and message.is_only_for(sent, lead)
+        and sent.subject == report.subject()
+        and sent.html == message.as_html(sent.text)
+        and sent.attachments.size == (if report.day.unreadable.is_empty() { 1 } else { 2 })
+        and message.is_sheet(sent.attachments[0], failures_sheet_name, report.failures_sheet())
+        and (report.day.unreadable.is_empty()
+          or message.is_sheet(
+            sent.attachments[1],
+            unreadable_sheet_name,
+            report.unreadable_sheet(),
+          ))
+        and if options.add_notes {
+          notes.keeps_lines(sent.text, report.draft())
+            and any user.any_editor(_, _, _) returned :saved(edited) {
+              notes.keeps_notes(sent.text, edited)
+            }
+        } else {
+          sent.text == report.draft()
+        }
+    }
+  }
+}
 
 // Mails the line lead a day's continuity failures, grouped by crimp tool and cavity.
 data Options {
@@ -33,6 +66,12 @@ Options is cli.Cli {
 type Failure = bad_input(reason: Text) | not_sent(reason: Text) | maybe_sent
 
 fn read_report(file: cli.File) -> Report {
+  claim if succeeds {
+    any io.read(path, _) returned contents {
+      path == file.path() and results.read(contents) == result.day
+    }
+  }
+
   bytes = io.read(file.path()) catch e { fail Failure.bad_input("{e}") }
   day = results.read(bytes) catch problem {
     fail Failure.bad_input("{file.text()}, line 1: {problem}")

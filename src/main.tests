@@ -42,6 +42,7 @@ test "the lead gets one mail" with scenarios {
     expect mails.size == 1 and since.outgoing_calls("MAIL").size == 1
     expect mails[0].header("subject")
       == "Crimp faults in day.csv: 1 tool flagged, 3 failures, 1 unreadable row"
+    expect draft().lines().all(line => mails[0].contains(line))
     expect mails[0].contains("- T1: J1 cavity 3 failed on S1, S2 and S3")
   })
 }

@@ -15,7 +15,7 @@ const max_quoted_bytes = 120
 
 const table_alignments: List<unicode.Align> = [:left, :left, :left, :right]
 
-pub type Report { file_name: Text, day: Results, tally: Tally, streaks: List<Streak> }
+pub type Report { file_name: Text, pub readonly day: Results, tally: Tally, streaks: List<Streak> }
   claim @tally.failures == standing_failures(@day.rows)
   claim every streak: Streak {
     @streaks.has(streak) == is_streak(streak, crimp_order(@day.rows, streak.tool), @tally.failures)
