@@ -129,6 +129,8 @@ fn prepare_body(draft: Str, add_notes: Bool) -> Text {
 fn run(options: Options) {
   claim if options.dry_run { mail.send never called }
   claim if succeeds and not options.dry_run { mail.send returned :accepted(_) }
+  claim if mail.send returned :accepted(_) { succeeds }
+  claim if mail.send returned :outcome_unknown(_) { fails :maybe_sent }
 
   report = read_report(options.file)
   if options.dry_run {
@@ -152,6 +154,17 @@ fn report_error(exit_code: u8, text: Str) -> u8 {
 }
 
 fn main() -> u8 {
+  // The engineer is never told that an unsent mail went, nor led to send a second copy.
+  claim before io.print_error(_) { mail.send returned :accepted(_) }
+  claim every cli.read<Options>(_, _, _, _, _) returned options {
+    options.dry_run or (result == 0) == (mail.send returned :accepted(_))
+  }
+
+  claim if mail.send returned :outcome_unknown(_) { result == 3 }
+  claim every cli.read<Options>(_, _, _, _, _) returned options {
+    if options.dry_run { mail.send never called }
+  }
+
   options = cli.read<Options>("crimp-mailer", reject_repeats: true) catch e { return cli.report(e) }
   run(options) catch failure {
     return match failure {
