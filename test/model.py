@@ -1,6 +1,7 @@
 #!/usr/bin/env python3
 """Compares the mail with a plain reading of the spec, on random days and on one very large one."""
 import collections
+import html
 import random
 import re
 import time
@@ -9,10 +10,15 @@ import relay
 Row = collections.namedtuple("Row", "line serial connector cavity tool result crimped_at")
 
 
+def spelled(letter, number):
+    """Returns a name for each number. Neighbors differ only in case, or by a leading zero."""
+    return (letter.lower() if number % 2 else letter) + "0" * (number // 2 % 2) + str(number // 4 + 1)
+
+
 def write_day(seed, serial_count, cavity_count, tool_count, failure_rate, is_timed):
-    """Writes day.csv, and returns its readable rows and the numbers of its other lines."""
+    """Writes day.csv, and returns its readable rows, and the number and text of each other line."""
     rng = random.Random(seed)
-    serials = [f"S{n}" for n in range(serial_count)]
+    serials = [spelled("S", n) for n in range(serial_count)]
     tests = serials + rng.choices(serials, k=serial_count // 4)
     rng.shuffle(tests)
     rows, unreadable = [], []
@@ -22,30 +28,35 @@ def write_day(seed, serial_count, cavity_count, tool_count, failure_rate, is_tim
             for n in range(cavity_count):
                 tool = rng.randrange(tool_count) if rng.random() < 0.1 else n % tool_count
                 row = Row(
-                    len(rows) + len(unreadable) + 2, serial, f"J{n % 2}", str(n // 2), f"T{tool}",
+                    len(rows) + len(unreadable) + 2, serial, spelled("J", n % 2), str(n // 2),
+                    spelled("T", tool),
                     "FAIL" if rng.random() < failure_rate else "PASS",
-                    f"2027-01-07 06:{rng.randrange(60):02}" if is_timed else "")
+                    f"2027-01-07 06:{rng.randrange(6):02}:{rng.randrange(10):02}" if is_timed else "")
                 text = ",".join(row[1:] if is_timed else row[1:-1])
                 if rng.random() < 0.03:
-                    unreadable.append(row.line)
-                    text = rng.choice([text[:5], '"' + text, text + ","])
+                    text = rng.choice([text[:5], '"' + text, text + ",", text + ", and so on" * 20])
+                    unreadable.append((row.line, text))
                 else:
                     rows.append(row)
                 print(text, file=file)
     return rows, unreadable
 
 
-def flagged_cavities(rows, failures):
+def first_streaks(rows, failures):
+    """Returns each tool, connector and cavity that's flagged, with its first three serials."""
     orders = collections.defaultdict(dict)
     for row in sorted(rows, key=lambda row: row.crimped_at):
         orders[row.tool].setdefault(row.serial)
     failed = collections.defaultdict(set)
     for row in failures:
         failed[row.tool, row.connector, row.cavity].add(row.serial)
-    return {
-        key for key, serials in failed.items()
-        if "FFF" in "".join("F" if serial in serials else "." for serial in orders[key[0]])
-    }
+    streaks = []
+    for key, serials in failed.items():
+        order = list(orders[key[0]])
+        at = "".join("F" if serial in serials else "." for serial in order).find("FFF")
+        if at >= 0:
+            streaks.append((*key, *order[at:at + 3]))
+    return streaks
 
 
 def check(*shape):
@@ -55,21 +66,26 @@ def check(*shape):
     seconds = time.monotonic() - started
     assert ended.returncode == 0, (shape, ended.stderr)
     body, sheets = relay.body(mail), relay.sheets(mail)
+    page = mail.get_body(("html",)).get_content().replace("\r\n", "\n")
+    assert html.unescape(re.sub("<[^>]*>", "", page)).strip() == body.strip(), shape
 
     latest = {(row.serial, row.connector, row.cavity): row for row in rows}
     failures = sorted(row for row in latest.values() if row.result == "FAIL")
     assert [cells[:6] for cells in sheets["failing-rows.csv"][1:]] == [
         [str(row.line), *row[1:6]] for row in failures], shape
-    assert [int(cells[0]) for cells in sheets.get("unreadable-rows.csv", [])[1:]] == unreadable, shape
+    listed = sheets.get("unreadable-rows.csv", [])[1:]
+    assert [(int(line), text) for line, _, text in listed] == unreadable, shape
+    assert re.findall(r"^- Line (\d+),", body, re.M) == [str(n) for n, _ in unreadable[:20]], shape
 
     counts = collections.Counter((row.tool, row.connector, row.cavity) for row in failures)
-    table = re.findall(r"^(T\d+) +(J\d) +(\d+) +([\d,]+)$", body, re.M)
+    table = re.findall(r"^([Tt]\d+) +([Jj]\d) +(\d+) +([\d,]+)$", body, re.M)
     assert sorted(table) == sorted((*key, f"{count:,}") for key, count in counts.items()), shape
     assert not failures or re.search(rf"^Total +{len(failures):,}$", body, re.M), shape
 
-    flagged = flagged_cavities(rows, failures)
-    assert sorted(re.findall(r"^- (T\d+): (J\d) cavity (\d+)", body, re.M)) == sorted(flagged), shape
-    assert f": {len({tool for tool, _, _ in flagged})} tool" in mail["Subject"], shape
+    flagged = first_streaks(rows, failures)
+    named = re.findall(r"^- (\w+): (\w+) cavity (\d+) failed on (\w+), (\w+) and (\w+)$", body, re.M)
+    assert sorted(named) == sorted(flagged), shape
+    assert f": {len({tool for tool, *_ in flagged})} tool" in mail["Subject"], shape
     return bool(flagged), len(rows) + len(unreadable), seconds
 
 
