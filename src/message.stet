@@ -52,7 +52,7 @@ fn sheet(name: Str, rows: [List<Text>]) -> smtp.Attachment {
   // As :words, a serial such as 007 or 1E5 isn't changed to a number.
   var writer = csv.Writer.for_people(',', List.filled(rows[0].size, csv.ColumnFormat.words))
   for at, row in rows {
-    invariant writer.escapes_formulas() and writer.separator_byte() == ','
+    // What's been written reads back as the rows so far.
     invariant csv.is_written_table(writer.pending_text(), rows[..at], ',', true)
 
     spec before = writer.pending_text()

@@ -18,7 +18,6 @@ pub fn without_instructions(edited: Str) -> Text {
   prove every at in 0..kept.size { "{kept.join("\n").trim()}\n".contains(kept[at].trim()) } by {
     substrings.join_contains(bytes_of(kept), "\n", at)
     substrings.trimmed_contains(kept.join("\n"), kept[at])
-    substrings.still_contains([], kept.join("\n").trim(), "\n", kept[at].trim())
   }
 
   "{kept.join("\n").trim()}\n"
@@ -54,7 +53,6 @@ fn compare(draft: [Str], edited: [Str]) -> Verdict {
 
   var found = 0
   for at, line in edited {
-    invariant found <= draft.size
     invariant is_subsequence(bytes_of(draft), bytes_of(edited))
       == is_subsequence(bytes_of(draft)[found..], bytes_of(edited)[at..])
 

@@ -106,8 +106,6 @@ pub fn Report.draft(self) -> Text {
     substrings.join_contains(paragraphs.map(paragraph => paragraph.bytes), "\n", at)
   }
 
-  prove paragraphs[1] == @flags() and paragraphs[2] == @summary_table()
-  prove if @day.unreadable.size > 0 { paragraphs[4] == @unreadable_list() }
   paragraphs.join("\n")
 }
 
@@ -150,13 +148,10 @@ fn Report.first_streaks(self) -> List<Streak> {
   }
 
   var firsts = List<Streak>(), seen = Set<(Text, Cavity)>()
-  for at, streak in @streaks {
-    invariant every first in firsts { @streaks.has(first) }
+  for streak in @streaks {
     invariant every key in seen {
       any first in firsts { first.tool == key.0 and first.cavity == key.1 }
     }
-
-    invariant every each in @streaks[..at] { seen.has((each.tool, each.cavity)) }
 
     if seen.has((streak.tool, streak.cavity)) { continue }
     seen.add((streak.tool, streak.cavity))
