@@ -36,20 +36,39 @@ tested.** [NOTES.md](NOTES.md) has this and the other choices that the spec left
 ## What's proved, and what's tested
 
 Proved, for every input on which the program doesn't crash:
-- Each line below the header, unless it's blank, becomes either one result or one unreadable row.
-  Every unreadable row is given to its sheet.
-- The failures that count are exactly the failing rows with no later row for the same serial and
-  cavity. The rows given to the failures' sheet are exactly those.
-- Each count for the table is right for its tool and cavity, and they add up to the number of those
-  failures.
-- A tool is found to be flagged if and only if one of its cavities has such a failure on three
-  consecutive serials of that tool. Those are always three different serials.
-- A run sends at most one mail, and a dry run sends none. Any other run succeeds only if the relay
-  accepted the mail.
+- **Reading.** A file's contents are refused only for their header. Each line below it, unless it's
+  blank, becomes either one result or one unreadable row, in the file's order. A result has just what
+  its line says. A line is set aside only if it can't be read, and keeps its whole text, with U+FFFD
+  for any bytes that aren't UTF-8.
+- **Retests.** The failures that count are exactly the failing rows with no later row for the same
+  serial and cavity.
+- **The table.** It has a row for each tool and cavity with such failures, with the right count. The
+  counts add up to its total, which is the number of those failures.
+- **Flags.** A tool is flagged if and only if one of its cavities has such a failure on three
+  consecutive serials of that tool, which are always three different serials. The list of flags names
+  each of those cavities, with three such serials, and no other.
+- **The mail.** What's handed to the mail library is addressed to the lead alone, and reports on the
+  file that was named. Its text has that table, those flags and the number of any unreadable rows. Its
+  sheets read back as exactly the failures that count and the unreadable rows, apart from the `'` that
+  guards a cell. If any result was read, its subject has the numbers of flagged tools and failures.
+- **Notes.** With `--edit`, the mail's text has every line of the report, in order, and every line
+  that the engineer added. Only blank lines and the spaces around a line can differ. The check of an
+  edited draft passes if and only if the report's lines are there and a line was added. Nothing checks
+  what a note says, so one can look like a line of the report.
+- **Sending.** A run sends at most one mail, and a dry run sends none. Any other run, apart from
+  `--help`, exits with 0 if and only if the relay accepted the mail, and only then says "sent to". If
+  it's unknown whether the relay took it, the exit code is 3.
 
-Checked on every edit: the report's lines are all still there, in order. The check itself is tested.
+The proofs rely on Stet's libraries, such as for what CSV is and what the relay answered.
 
-Only tested: reading a line's cells, wording the findings as the mail's text, writing the sheets as
-CSV and attaching them, the editor, the talk with the relay, and the exit codes. The built program's
-mail is compared with a plain model on random days, and on one of 500,000 rows, which takes about a
-second and 500 MB. TLS and logins have only been tried with a simulated relay.
+Only tested:
+- Guessing the separator, and turning a `crimped_at` cell into a time. The proofs take both as given.
+- Lining up the table, the order of its rows and of the notes, that a flag shows its cavity's *first*
+  three serials, the reasons and quotes for unreadable rows, and the rest of the wording.
+- That the mail's HTML version shows the same as its text.
+- Running the editor, encoding the mail, the talk with the relay, and the choice of exit code 1 or 2.
+  So it's only tested that a run with nothing wrong does send its mail.
+
+The built program's mail is compared with a plain model on random days, and on one of 500,000 rows,
+which takes about a second and 500 MB. TLS and logins have only been tried with a simulated relay, and
+the editor with shell scripts in its place.
