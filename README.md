@@ -52,11 +52,11 @@ Proved, for every input on which the program doesn't crash:
   sheets read back as exactly the failures that count and the unreadable rows, apart from the `'` that
   guards a cell. If any result was read, its subject has the numbers of flagged tools and failures.
 - **Notes.** With `--edit`, the mail's text has every line of the report, in order, and every line
-  that the engineer added. Only blank lines and the spaces around a line can differ. The check of an
-  edited draft passes if and only if the report's lines are there and a line was added. Nothing checks
-  what a note says, so one can look like a line of the report.
-- **Sending.** A run sends at most one mail, and a dry run sends none. Any other run, apart from
-  `--help`, exits with 0 if and only if the relay accepted the mail, and only then says "sent to". If
+  that the engineer added, not counting blank lines or the spaces around a line. The check of an edited
+  draft passes if and only if the report's lines are there and a line was added. Nothing checks what a
+  note says, so one can look like a line of the report.
+- **Sending.** A run sends at most one mail, and a dry run sends none. Any other run that gets past
+  its options exits with 0 if and only if the relay accepted the mail, and only then says "sent to". If
   it's unknown whether the relay took it, the exit code is 3.
 
 The proofs rely on Stet's libraries, such as for what CSV is and what the relay answered.
