@@ -61,3 +61,13 @@ test "crimp times overrule the order of testing" {
   ])
   expect streaks_in(day).join(", ") == expected
 }
+
+test "a crimp time with no minutes is listed, and doesn't move its serial to the top of the hour" {
+  day = timed_day_of([
+    "A,J1,3,T1,FAIL,2027-01-07 06:05",
+    "B,J1,3,T1,FAIL,2027-01-07 06:10",
+    "C,J1,3,T1,FAIL,2027-01-07 06:20",
+    "X,J1,3,T1,PASS,2027-01-07 {each("06", "06-15")}",
+  ])
+  expect day.unreadable.map(row => row.line) == [5]
+}
