@@ -64,6 +64,26 @@ test "a crimp time is the moment that it names, to the second or less" {
   expect parse_time(text).map(moment => "{moment}") == expected
 }
 
+type Digit = Int where 0 <= it <= 9
+
+test "no part of a time is read as some other minute" (hour: Digit, tens: Digit, ones: Digit) {
+  (hh, mm) = ((hour * 2).zero_pad(2), "{tens % 6}{ones}")
+  (to_the_minute, rest) = each<(Text, Text)>(
+    ("2027-01-07 {hh}:{mm}", ":45.125"),
+    ("2027-01-07T{hh}:{mm}", ":45Z"),
+    ("2027-007t{hh}:{mm}", "+00:00"),
+    ("2027-W01-4T{hh}:{mm}", ":45"),
+    ("20270107T{hh}{mm}", "45Z"),
+  )
+
+  whole = to_the_minute + rest
+  expect parse_time(to_the_minute) is not none and parse_time(whole) is not none
+  for size in 0..=whole.size {
+    moment = parse_time(whole.first_bytes(size)) else continue
+    expect "{moment}".starts_with("2027-01-07T{hh}:{mm}:")
+  }
+}
+
 expect parse_time("2027-01-07 06:30:00") == parse_time("2027-01-07T07:30+01:00")
 expect read("") fails :no_header
 expect read("S1,J1,3,T1,PASS\n") fails :missing_column(:serial)
