@@ -32,14 +32,15 @@
 - Column names, PASS and FAIL can be in any case. Serials, connectors, cavities and tools are compared
   exactly, apart from spaces around them, so `03` isn't `3`.
 - A row is unreadable if it isn't UTF-8 or CSV, has more or fewer cells than the header, has another
-  result or a bad time, or has a blank or a control character in a column that we use. A date with no
-  time of day is a bad time.
+  result or a bad time, or has a blank or a control character in a column that we use. A time has to
+  have its hour and minute.
 - An unreadable row takes no part in the findings: it doesn't replace an earlier result, or give its
   serial a place in a tool's order. The mail warns of that, and quotes the start of the first 20.
 - A retest replaces the earlier result even if another tool made the new crimp. A failure counts
   against the tool in its own row.
 - A serial keeps the place in a tool's order that its first crimp by that tool gave it, whatever
-  happens to it later. Equal times go by the file's order, and a time with no offset is UTC.
+  happens to it later. Times that are equal to the millisecond go by the file's order, and a time
+  with no offset is UTC.
 - The table has the most failures first. Each cavity that flags a tool is shown with its first three
   consecutive serials.
 - A day with no failures is still mailed. If no row could be read, the subject says so.

@@ -6,6 +6,8 @@ import zone
 
 part results_spec
 
+const time_markers = ascii_set(" Tt")  // One of these comes between a date and its time of day.
+
 // One position in one connector.
 pub data Cavity { connector: Text, position: Text }
 
@@ -225,9 +227,11 @@ fn is_failure(word: Str) -> Bool {
 
 // Times are only compared with each other, so one with no offset can be taken as UTC.
 fn parse_time(text: Str) -> Moment? {
-  // The library takes a date alone for midnight, which would put its serial first in the day's
-  // order.
-  if not (text.has(' ') or text.has('T') or text.has('t')) { return none }
+  // The library also takes a date or an hour alone, and fills in zeros. That would move the serial
+  // ahead in its tool's order.
+  after_date = try text.bytes.find_in(time_markers)
+  after_hour = try text.get(after_date + 3)
+  if not (after_hour == ':' or after_hour.is_digit()) { return none }
 
   parsed = try zone.parse_iso8601(text)
   local = parsed.local_time()
