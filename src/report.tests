@@ -89,3 +89,17 @@ test "a tool with two bad cavities is one flag, and two tools with the same one 
   expect report.draft().count(" failed on A, B and C\n") == 1
   expect report.draft().count(" failed on D, E and F\n") == 1
 }
+
+test "the draft warns if the last row may have been cut off, and still reads" {
+  // The tester was writing T12 here, and then a time that's an hour ahead of UTC.
+  file = each(
+    "serial,connector,cavity,result,tool\nA,J1,3,FAIL,T1\nB,J1,3,FAIL,T1\nC,J1,3,FAIL,T1",
+    "serial,connector,cavity,tool,result,crimped_at\n\n\nA,J1,3,T1,PASS,2027-01-07T06:15:00",
+  )
+
+  expect Report.new("day.csv", results.read(file))
+    .draft()
+    .ends_with(
+      "\nLine 4 has no line ending, so it may have been cut off, and may change the findings above.\n"
+    )
+}
