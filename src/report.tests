@@ -103,3 +103,35 @@ test "the draft warns if the last row may have been cut off, and still reads" {
       "\nLine 4 has no line ending, so it may have been cut off, and may change the findings above.\n"
     )
 }
+
+fn meaning(row: results.Row) -> results.Row { results.Row { ..row, cells: [] } }
+
+test "a file cut off anywhere has only true results, or the draft warns" (number: u16, turn: u8) {
+  columns: List<(Text, Text)> = [
+    ("serial", "H{number}"),
+    ("connector", "J{number}"),
+    ("cavity", "1{number}"),
+    ("tool", "T{number}"),
+    ("result", "FAIL"),
+    ("crimped_at", "2027-01-07T06:15:{(number % 60).zero_pad(2)}.5+05:30"),
+    ("ohms", "9.{number}"),
+  ]
+
+  // Any column can come last.
+  first = Int(turn) % columns.size
+  turned = columns[first..] + columns[..first]
+  ending = each("\n", "\r\n")
+  header = "{turned.map(column => column.0).join(",")}{ending}"
+  line = "{turned.map(column => column.1).join(",")}{ending}"
+  whole = "{header}{line}{line}"
+  true_rows = results.read(whole).rows.map(row => meaning(row))
+  expect true_rows.size == 2
+
+  for size in header.size..=whole.size {
+    file = whole.first_bytes(size)
+    day = results.read(file)
+    warns = Report.new("day.csv", day).draft().contains("may change the findings above")
+    expect warns or day.rows.all(row => true_rows.has(meaning(row)))
+    if file.ends_with("\n") { expect not warns }
+  }
+}
