@@ -36,6 +36,8 @@
   have its hour and minute.
 - An unreadable row takes no part in the findings: it doesn't replace an earlier result, or give its
   serial a place in a tool's order. The mail warns of that, and quotes the start of the first 20.
+- A last row with no line ending counts, but the mail warns that it may have been cut off. There's no
+  warning if the last column is the result or one that we don't use, where a cut can't mislead.
 - A retest replaces the earlier result even if another tool made the new crimp. A failure counts
   against the tool in its own row.
 - A serial keeps the place in a tool's order that its first crimp by that tool gave it, whatever

@@ -102,6 +102,12 @@ pub fn Report.draft(self) -> Text {
     order_note(@day.has_crimp_times),
   ]
   if @has_unreadable_rows() { paragraphs.push(@unreadable_list()) }
+  if @day.unfinished_line is some(line) {
+    paragraphs.push(
+      "Line {line} has no line ending, so it may have been cut off, and may change the findings above.\n"
+    )
+  }
+
   prove every at in 0..paragraphs.size { paragraphs.join("\n").contains(paragraphs[at]) } by {
     substrings.join_contains(paragraphs.map(paragraph => paragraph.bytes), "\n", at)
   }

@@ -135,3 +135,9 @@ test "a file cut off anywhere has only true results, or the draft warns" (number
     if file.ends_with("\n") { expect not warns }
   }
 }
+
+test "a missing line ending isn't reported where a cut couldn't mislead" {
+  (name, cell) = each(("", ""), (",ohms", ",9"))
+  day = results.read("serial,connector,cavity,tool,result{name}\nA,J1,3,T1,FAIL{cell}")
+  expect not Report.new("day.csv", day).draft().contains("cut off")
+}

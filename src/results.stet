@@ -28,6 +28,7 @@ pub data Results {
   has_crimp_times: Bool,
   rows: List<Row>,
   unreadable: List<UnreadableRow>,
+  unfinished_line: Int?,  // The last row's line, if it was read but its end may be missing.
 }
 
 // Why a line can't be read. If that line is the header, the file can't be.
@@ -97,6 +98,7 @@ pub fn read(file: [u8]) -> Results {
     has_crimp_times: layout.indexes.has(:crimped_at),
     rows: [],
     unreadable: [],
+    unfinished_line: none,
   }
 
   for index, line in lines {
@@ -117,6 +119,11 @@ pub fn read(file: [u8]) -> Results {
     }
 
     results.rows.push(row)
+  }
+
+  // Only the last of `lines` has no line ending.
+  if results.rows.last()?.line == lines.size and layout.can_hide_a_cut() {
+    results.unfinished_line = lines.size
   }
 
   results
@@ -196,6 +203,12 @@ fn Layout.read_row(self, line_number: Int, line: [u8]) -> Row {
     },
     cells,
   }
+}
+
+// Whether a row that's cut off in its last cell can read as a different row. Part of a PASS or a
+// FAIL can't be read, and a column that we don't use changes no finding.
+fn Layout.can_hide_a_cut(self) -> Bool {
+  @indexes.any((column, index) => column is not :result and index == @names.size - 1)
 }
 
 fn Layout.value(self, cells: [Text], column: Column) -> Text {

@@ -8,5 +8,5 @@ pub fn day_of(rows: [Str]) -> results.Results {
 
 // The same, with a crimp time at the end of each row.
 pub fn timed_day_of(rows: [Str]) -> results.Results {
-  results.read("serial,connector,cavity,tool,result,crimped_at\n{rows.join("\n")}")
+  results.read("serial,connector,cavity,tool,result,crimped_at\n{rows.join("\n")}\n")
 }
