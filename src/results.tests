@@ -111,3 +111,9 @@ test "serials, connectors, cavities and tools are read as they're written" {
     cell => cell == value
   )
 }
+
+test "a row of empty cells is listed in a file with tabs too" {
+  found = read("{header},,,,\n".replace(",", "\t"))
+  expect found.unreadable
+    == [UnreadableRow { line: 2, reason: "the serial is blank", text: "\t\t\t\t" }]
+}
