@@ -117,3 +117,19 @@ test "a row of empty cells is listed in a file with tabs too" {
   expect found.unreadable
     == [UnreadableRow { line: 2, reason: "the serial is blank", text: "\t\t\t\t" }]
 }
+
+table Cell | text: Str {
+  empty    | ""
+  space    | " "
+  word     | "FAIL"
+}
+
+test "whatever the separator, only a line with one blank cell is no row" (rows: List<List<Cell>>) {
+  separator = each(",", ";", "\t", "|")
+  lines = rows.map(cells => cells.map(cell => cell.text).join(separator))
+  found = read(header.replace(",", separator) + lines.join(each("\n", "\r\n")))
+  listed = found.rows.map(row => row.line) + found.unreadable.map(row => row.line)
+  for at, cells in rows {
+    expect listed.has(at + 2) == (cells.size > 1 or cells.has(:word))
+  }
+}
