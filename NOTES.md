@@ -27,7 +27,8 @@
 ## Other rules
 - Each run reports on the whole file and remembers nothing, so a run of failures that spans two
   days' files isn't seen.
-- A row is one line, so a quoted cell can't hold a line break. Blank lines aren't rows.
+- A row is one line, so a quoted cell can't hold a line break. Blank lines aren't rows, but a line
+  of only separators is one.
 - The separator is guessed from the header: a comma, a semicolon, a tab or a bar.
 - Column names, PASS and FAIL can be in any case. Serials, connectors, cavities and tools are compared
   exactly, apart from spaces around them, so `03` isn't `3`.

@@ -78,9 +78,10 @@ type Layout { separator: csv.Separator, names: List<Text>, indexes: Map<Column, 
 pub fn read(file: [u8]) -> Results {
   // Each line below the header, unless it's blank, is in just one of the two lists, once.
   claim if succeeds {
-    every index, line in file.split('\n').list() {
-      result.times_listed(index + 1) == if index == 0 or line.trim().is_empty() { 0 } else { 1 }
-    }
+    read_header(file.parts('\n')[0]) returns layout
+      and every index, line in file.split('\n').list() {
+        result.times_listed(index + 1) == if index > 0 and layout.is_row(line) { 1 } else { 0 }
+      }
   }
 
   // The header alone decides whether the file is read, and how.
@@ -104,14 +105,16 @@ pub fn read(file: [u8]) -> Results {
   for index, line in lines {
     invariant every at, each_line in lines {
       results.times_listed(at + 1)
-        == if 0 < at < index and not each_line.trim().is_empty() { 1 } else { 0 }
+        == if 0 < at < index and layout.is_row(each_line) { 1 } else { 0 }
     }
 
     invariant results.is_read_from(lines, layout)
     invariant every row in results.rows { row.line <= index }
     invariant every row in results.unreadable { row.line <= index }
 
-    if index == 0 or line.trim().is_empty() { continue }
+    // `trim` takes tabs off too, but they may be the separators of a row of empty cells.
+    is_blank = line.trim().is_empty() and not line.has(layout.separator)
+    if index == 0 or is_blank { continue }
     row = layout.read_row(index + 1, line) catch problem {
       text = line.utf8_lossy().trim_suffix("\r")
       results.unreadable.push(UnreadableRow { line: index + 1, reason: "{problem}", text })

@@ -36,6 +36,9 @@ spec fn Column.is_named(self, name: [u8]) -> Bool {
   name.trim().map(byte => byte.lower_ascii()) == @name
 }
 
+// It has more than one cell, or something other than spaces.
+spec fn Layout.is_row(self, line: [u8]) -> Bool { line.has(@separator) or line.trim().size > 0 }
+
 spec fn Layout.is_readable(self, line: [u8]) -> Bool {
   is_csv(line, @separator)
     and cells_on(line, @separator).size == @names.size
