@@ -141,3 +141,9 @@ test "a missing line ending isn't reported where a cut couldn't mislead" {
   day = results.read("serial,connector,cavity,tool,result{name}\nA,J1,3,T1,FAIL{cell}")
   expect not Report.new("day.csv", day).draft().contains("cut off")
 }
+
+test "a space that isn't ASCII doesn't make one tool into two, and hide its flag" {
+  tool = each("T1\u{a0}", "\u{3000}T1", "T1\u{200b}")
+  report = report_of(["A,J1,3,T1,FAIL", "B,J1,3,{tool},FAIL", "C,J1,3,T1,FAIL"])
+  expect report.subject() == "Crimp faults in day.csv: 1 tool flagged, 3 failures"
+}
