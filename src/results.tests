@@ -133,3 +133,33 @@ test "whatever the separator, only a line with one blank cell is no row" (rows: 
     expect listed.has(at + 2) == (cells.size > 1 or cells.has(:word))
   }
 }
+
+// All of Unicode's spaces but the line feed and the return, and the usual ones that have no width.
+const unseen_chars = " \t\u{b}\u{c}\u{85}\u{a0}\u{1680}\u{2000}\u{2001}\u{2002}\u{2003}\u{2004}\u{2005}\u{2006}\u{2007}\u{2008}\u{2009}\u{200a}\u{2028}\u{2029}\u{202f}\u{205f}\u{3000}\u{ad}\u{200b}\u{200c}\u{200d}\u{200e}\u{200f}\u{2060}\u{feff}"
+
+fn unseen(picks: [u8]) -> Text {
+  chars = unseen_chars.char_list()
+  picks.map(pick => "{chars[Int(pick) % chars.size]}").join("")
+}
+
+test "what can't be seen around a cell changes nothing" (before: List<u8>, after: List<u8>) {
+  names = "serial,connector,cavity,tool,result,crimped_at"
+  values = "é 1,J\u{a0}1,3,工具,FAIL,2027-01-07 06:30"
+  padded = [names, values, ",,,,,"].map(
+    line => line.split(',').map(cell => "\"{unseen(before)}{cell}{unseen(after)}\"").join(",")
+  )
+
+  found = read(padded.join("\n"))
+  expect found.rows.map(row => Row { ..row, cells: [] }) == [
+    Row {
+      line: 2,
+      serial: "é 1",
+      cavity: Cavity { connector: "J\u{a0}1", position: "3" },
+      tool: "工具",
+      has_failed: true,
+      crimped_at: parse_time("2027-01-07 06:30"),
+      cells: [],
+    },
+  ]
+  expect found.unreadable.map(row => row.reason) == ["the serial is blank"]
+}
