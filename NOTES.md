@@ -31,7 +31,7 @@
   of only separators is one.
 - The separator is guessed from the header: a comma, a semicolon, a tab or a bar.
 - Column names, PASS and FAIL can be in any case. Serials, connectors, cavities and tools are compared
-  exactly, apart from spaces around them, so `03` isn't `3`.
+  exactly, apart from spaces and invisible characters around them, so `03` isn't `3`.
 - A row is unreadable if it isn't UTF-8 or CSV, has more or fewer cells than the header, has another
   result or a bad time, or has a blank or a control character in a column that we use. A time has to
   have its hour and minute.

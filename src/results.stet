@@ -2,6 +2,7 @@
 // cavity.
 import csv
 import system
+import unicode
 import zone
 
 part results_spec
@@ -153,7 +154,7 @@ fn read_header(line: [u8]) -> Layout {
       every at in 0..index { (indexes.get(column) == at) == column.is_named(names[at]) }
     }
 
-    column = Column.from_name(name.trim().lower_ascii()) else continue
+    column = Column.from_name(visible_part(name).lower_ascii()) else continue
     prove column.is_named(names[index])
     prove if indexes.get(column) is some(at) {
       column.is_named(names[at])
@@ -215,10 +216,10 @@ fn Layout.can_hide_a_cut(self) -> Bool {
 }
 
 fn Layout.value(self, cells: [Text], column: Column) -> Text {
-  claim succeeds == is_value(cells[@indexes[column]].trim())
-  claim if succeeds { result == cells[@indexes[column]].trim() }
+  claim succeeds == is_value(visible_part(cells[@indexes[column]]))
+  claim if succeeds { result == visible_part(cells[@indexes[column]]) }
 
-  value = cells[@indexes[column]].trim()
+  value = visible_part(cells[@indexes[column]])
   if value.is_empty() { fail Problem.blank_cell(column) }
   for char in value.chars {
     invariant value.chars.remaining().any(each => each.is_unsafe_to_print())
@@ -228,6 +229,11 @@ fn Layout.value(self, cells: [Text], column: Column) -> Text {
   }
 
   value
+}
+
+// `trim` would leave a no-break or zero-width space, and one tool would become two that look alike.
+fn visible_part(cell: Str) -> Str {
+  unicode.trim_where(cell, char => char.is_space() or unicode.is_default_ignorable(char))
 }
 
 fn is_failure(word: Str) -> Bool {

@@ -1,5 +1,6 @@
 // What the tester's file says, for the claims on reading it. This goes by the csv library's
-// definition of the format, and shares only `parse_time` with the code that it checks.
+// definition of the format, and shares only `parse_time` and `visible_part` with the code that it
+// checks.
 part of results
 
 // Both lists are in the file's order. A result is what its line says. An unreadable row is a line
@@ -33,7 +34,7 @@ spec fn is_header(line: [u8], separator: u8) -> Bool {
 }
 
 spec fn Column.is_named(self, name: [u8]) -> Bool {
-  name.trim().map(byte => byte.lower_ascii()) == @name
+  trimmed(name).map(byte => byte.lower_ascii()) == @name
 }
 
 // It has more than one cell, or something other than spaces.
@@ -61,7 +62,12 @@ spec fn Layout.says(self, line: [u8], row: Row) -> Bool {
 // The line's cell in that column, without the spaces around it.
 spec fn Layout.cell(self, line: [u8], column: Column) -> [u8] {
   index = @indexes.get(column) else return []
-  (cells_on(line, @separator).get(index) else []).trim()
+  trimmed(cells_on(line, @separator).get(index) else [])
+}
+
+spec fn trimmed(cell: [u8]) -> [u8] {
+  text = as_text(cell) else return cell
+  visible_part(text).bytes
 }
 
 spec fn is_value(cell: [u8]) -> Bool {
