@@ -163,3 +163,13 @@ test "what can't be seen around a cell changes nothing" (before: List<u8>, after
   ]
   expect found.unreadable.map(row => row.reason) == ["the serial is blank"]
 }
+
+test "a header that has more of some other separator is still read" {
+  file = each(
+    "serial;connector;cavity;tool;result;open, short, miswire, high, low, other, none\nA;J1;3;T1;FAIL;",
+    "serial\t,connector\t,cavity\t,tool\t,result\t\nA\t,J1\t,3\t,T1\t,FAIL\t",
+    "\"serial\t\u{b}\",\"connector\t\u{b}\",\"cavity\t\u{b}\",\"tool\t\u{b}\",\"result\t\u{b}\"\nA,J1,3,T1,FAIL",
+  )
+
+  expect read(file).rows.map(row => row.tool) == ["T1"]
+}
