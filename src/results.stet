@@ -138,6 +138,7 @@ spec fn Results.times_listed(self, line: Int) -> Int {
 }
 
 fn read_header(line: [u8]) -> Layout {
+  claim if is_usable_header(line) { succeeds }
   claim succeeds == is_header(line, csv.guess_separator(line.utf8_lossy()))
   claim if succeeds {
     result.separator == csv.guess_separator(line.utf8_lossy())

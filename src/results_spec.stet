@@ -22,6 +22,10 @@ spec fn Results.is_read_from(self, lines: [[u8]], layout: Layout) -> Bool {
     }
 }
 
+spec fn is_usable_header(line: [u8]) -> Bool {
+  is_header(line, ',') or is_header(line, ';') or is_header(line, '\t') or is_header(line, '|')
+}
+
 // It names each column that's needed, and none of ours twice.
 spec fn is_header(line: [u8], separator: u8) -> Bool {
   names = cells_on(line, separator)
