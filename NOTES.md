@@ -29,7 +29,7 @@
   days' files isn't seen.
 - A row is one line, so a quoted cell can't hold a line break. Blank lines aren't rows, but a line
   of only separators is one.
-- The separator is guessed from the header: a comma, a semicolon, a tab or a bar.
+- The separator is a comma, a semicolon, a tab or a bar, whichever splits the header into our columns.
 - Column names, PASS and FAIL can be in any case. Serials, connectors, cavities and tools are compared
   exactly, apart from spaces and invisible characters around them, so `03` isn't `3`.
 - A row is unreadable if it isn't UTF-8 or CSV, has more or fewer cells than the header, has another

@@ -7,6 +7,7 @@ import zone
 
 part results_spec
 
+const separators: [csv.Separator; 4] = [',', ';', '\t', '|']
 const time_markers = ascii_set(" Tt")  // One of these comes between a date and its time of day.
 
 // One position in one connector.
@@ -86,8 +87,7 @@ pub fn read(file: [u8]) -> Results {
   }
 
   // The header alone decides whether the file is read, and how.
-  claim succeeds
-    == is_header(file.parts('\n')[0], csv.guess_separator(file.parts('\n')[0].utf8_lossy()))
+  claim if is_usable_header(file.parts('\n')[0]) { succeeds }
   claim if succeeds {
     read_header(file.parts('\n')[0]) returns layout
       and result.is_read_from(file.parts('\n'), layout)
@@ -139,14 +139,26 @@ spec fn Results.times_listed(self, line: Int) -> Int {
 
 fn read_header(line: [u8]) -> Layout {
   claim if is_usable_header(line) { succeeds }
-  claim succeeds == is_header(line, csv.guess_separator(line.utf8_lossy()))
   claim if succeeds {
-    result.separator == csv.guess_separator(line.utf8_lossy())
-      and are_same(result.names, cells_on(line, result.separator))
+    is_header(line, result.separator) and are_same(result.names, cells_on(line, result.separator))
+  }
+
+  for separator in separators {
+    layout = read_header_with(line, separator) catch _ { continue }
+    return layout
+  }
+
+  // None of them fits, so the likeliest one says what's wrong.
+  read_header_with(line, csv.guess_separator(line.utf8_lossy()))
+}
+
+fn read_header_with(line: [u8], separator: csv.Separator) -> Layout {
+  claim succeeds == is_header(line, separator)
+  claim if succeeds {
+    result.separator == separator and are_same(result.names, cells_on(line, separator))
   }
 
   if line.trim().is_empty() { fail Problem.no_header }
-  separator = csv.guess_separator(line.utf8_lossy())
   names = split_cells(line, separator)
   var indexes = Map<Column, Size>()
   for index, name in names {

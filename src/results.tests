@@ -88,6 +88,7 @@ expect parse_time("2027-01-07 06:30:00") == parse_time("2027-01-07T07:30+01:00")
 expect read("") fails :no_header
 expect read("S1,J1,3,T1,PASS\n") fails :missing_column(:serial)
 expect read("serial,connector,cavity,result\n") fails :missing_column(:tool)
+expect read("serial;connector;cavity;result\n") fails :missing_column(:tool)
 expect read("serial,connector,cavity,tool,result,Tool\n") fails :repeated_column(:tool)
 
 test "damage to one byte of a row loses no row" (position: u8, byte: u8) {
