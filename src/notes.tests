@@ -46,3 +46,8 @@ test "no kind of line in a real draft can be changed or removed" {
 }
 
 expect without_instructions(with_instructions(full_draft())) == full_draft()
+
+// An editor opens with its cursor there.
+test "a space typed before our instructions isn't a note, and doesn't get them sent" {
+  expect without_instructions(" {with_instructions(draft)}") == draft
+}
