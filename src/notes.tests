@@ -51,3 +51,20 @@ expect without_instructions(with_instructions(full_draft())) == full_draft()
 test "a space typed before our instructions isn't a note, and doesn't get them sent" {
   expect without_instructions(" {with_instructions(draft)}") == draft
 }
+
+table Padding | text: Str {
+  nothing     | ""
+  spaces      | "  "
+  tab         | "\t"
+}
+
+test "spaces around any line neither make a note nor hide one" (pads: [(Padding, Padding); 7]) {
+  var edited = ""
+  for at, line in with_instructions(draft).lines() {
+    edited.add("{pads[at].0.text}{line}{pads[at].1.text}\r\n")
+  }
+
+  expect check(draft, without_instructions(edited)) == :no_notes
+  expect significant_lines(without_instructions("{edited}#3 die"))
+    == ["Flagged", "T1  3", "T2  1", "#3 die"]
+}
