@@ -14,7 +14,7 @@ pub fn with_instructions(draft: Str) -> Text { "{instructions}\n\n{draft}" }
 pub fn without_instructions(edited: Str) -> Text {
   claim keeps_notes(result, edited)
 
-  kept = edited.lines().filter(line => not instructions.lines().has(line.trim_end()))
+  kept = edited.lines().filter(line => not instructions.lines().has(line.trim()))
   prove every at in 0..kept.size { "{kept.join("\n").trim()}\n".contains(kept[at].trim()) } by {
     substrings.join_contains(bytes_of(kept), "\n", at)
     substrings.trimmed_contains(kept.join("\n"), kept[at])
@@ -67,7 +67,7 @@ fn compare(draft: [Str], edited: [Str]) -> Verdict {
 // Every line that the editor saved is in the mail's text, apart from our instructions.
 pub spec fn keeps_notes(body: Str, edited: Str) -> Bool {
   every line in edited.lines() {
-    instructions.lines().has(line.trim_end()) or body.contains(line.trim())
+    instructions.lines().has(line.trim()) or body.contains(line.trim())
   }
 }
 
