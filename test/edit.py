@@ -9,10 +9,11 @@ with open("day.csv", "w") as file:
 os.mkdir("drafts")
 
 
-def edit(script, *arguments):
+def edit(script, *arguments, **options):
     with open("editor.sh", "w") as file:
         file.write(script)
-    return relay.run("--no-tls", "--edit", *arguments, EDITOR="sh editor.sh", TMPDIR="drafts")
+    return relay.run(
+        "--no-tls", "--edit", *arguments, EDITOR="sh editor.sh", TMPDIR="drafts", **options)
 
 
 add_note = 'printf "#3 die is worn.\\n.\\nReplace it.\\n" >> "$1"\n'
@@ -37,6 +38,12 @@ for start in ["- T2: J1 cavity 4", "- Line 6"]:
     ended, mails = edit(add_note + f'sed "/^{start}/d" "$1" > changed && cat changed > "$1"')
     assert (ended.returncode, mails) == (1, []), ended
     assert f"changed or removed: {start}" in ended.stderr, ended
+
+# If the mail's text can't be printed, nothing is sent, and the notes still aren't lost.
+reader, writer = os.pipe()
+os.close(reader)
+ended, mails = edit(add_note, stdout=writer)
+assert (ended.returncode, mails) == (1, []) and with_note in ended.stderr, ended
 
 for script, reason in [("true", "no notes were added"), ("exit 1", "the editor failed")]:
     ended, mails = edit(script)

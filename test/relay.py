@@ -26,7 +26,7 @@ class Session(socketserver.StreamRequestHandler):
             self.wfile.write(b"250 ok\r\n")
 
 
-def run(*arguments, **variables):
+def run(*arguments, stdout=subprocess.PIPE, **variables):
     """Runs the program on day.csv, and returns how it ended and the mails that arrived."""
     with socketserver.TCPServer(("127.0.0.1", 0), Session) as server:
         server.mails = []
@@ -35,7 +35,8 @@ def run(*arguments, **variables):
             [os.environ["PROGRAM"], "day.csv", "--to", "lead@plant.example",
              "--from", "qe@plant.example", *arguments],
             env={"PATH": os.environ["PATH"], "SMTP": "%s:%d" % server.server_address, **variables},
-            stdin=subprocess.DEVNULL, capture_output=True, text=True, timeout=120)
+            stdin=subprocess.DEVNULL, stdout=stdout, stderr=subprocess.PIPE, text=True,
+            timeout=120)
         server.shutdown()
     return ended, [email.message_from_bytes(raw, policy=email.policy.default) for raw in server.mails]
 
