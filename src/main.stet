@@ -132,6 +132,14 @@ fn run(options: Options) {
   claim if mail.send returned :accepted(_) { succeeds }
   claim if mail.send returned :outcome_unknown(_) { fails :maybe_sent }
 
+  // However the run ends, the engineer gets back what the editor saved.
+  claim after user.any_editor(_, _, _) returned outcome {
+    if outcome is :saved(edited) {
+      any io.write_stdout(text) returned _ { notes.keeps_notes(text, edited) }
+        or any Stderr.write(text) returned _ { notes.keeps_notes(text, edited) }
+    }
+  }
+
   report = read_report(options.file)
   if options.dry_run {
     _ = prepare_body(report.draft(), options.add_notes)

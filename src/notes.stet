@@ -65,7 +65,7 @@ fn compare(draft: [Str], edited: [Str]) -> Verdict {
 }
 
 // Every line that the editor saved is in the mail's text, apart from our instructions.
-pub spec fn keeps_notes(body: Str, edited: Str) -> Bool {
+pub spec fn keeps_notes(body: [u8], edited: Str) -> Bool {
   every line in edited.lines() {
     instructions.lines().has(line.trim()) or body.contains(line.trim())
   }
