@@ -13,7 +13,8 @@ Build it with `stet release -o out/crimp-mailer`, and keep the files in out/ tog
     export SMTP=mail.plant.example:587
     out/crimp-mailer example.csv --to lead@plant.example --from qe@plant.example --edit
 
-- The mail's text is printed on standard output. With `--dry-run`, nothing is sent.
+- The mail's text is printed on standard output. With `--dry-run`, nothing is sent. If it can't be
+  printed, nothing is sent either, and a draft that you edited goes to standard error.
 - `--edit` opens the draft in `$VISUAL` or `$EDITOR`. Add notes anywhere, on lines of their own.
   Nothing is sent if you add none, or if you change or remove a line of the report.
 - `SMTP` is the mail relay, which has to offer TLS. For one on this machine, `--no-tls` does without.

@@ -116,7 +116,11 @@ fn prepare_body(draft: Str, add_notes: Bool) -> Text {
   }
 
   body = notes.without_instructions(open_editor(notes.with_instructions(draft)))
-  show(body)
+  show(body) catch failure {
+    _ = Stderr.write(body)  // The editor's file is gone, so this is the only copy of the notes.
+    fail failure
+  }
+
   match notes.check(draft, body) {
     :has_notes => body
     // This is also what happens when an editor returns before its window is closed.
