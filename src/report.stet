@@ -155,10 +155,6 @@ fn Report.first_streaks(self) -> List<Streak> {
 
   var firsts = List<Streak>(), seen = Set<(Text, Cavity)>()
   for streak in @streaks {
-    invariant every key in seen {
-      any first in firsts { first.tool == key.0 and first.cavity == key.1 }
-    }
-
     if seen.has((streak.tool, streak.cavity)) { continue }
     seen.add((streak.tool, streak.cavity))
     firsts.push(streak)

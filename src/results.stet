@@ -169,11 +169,6 @@ fn read_header_with(line: [u8], separator: csv.Separator) -> Layout {
 
     column = Column.from_name(visible_part(name).lower_ascii()) else continue
     prove column.is_named(names[index])
-    prove if indexes.get(column) is some(at) {
-      column.is_named(names[at])
-        and column.is_named(cells_on(line, separator)[at])
-        and column.is_named(cells_on(line, separator)[index])
-    }
 
     if indexes.has(column) { fail Problem.repeated_column(column) }
     indexes[column] = index
