@@ -13,6 +13,23 @@
 4. **Does a serial that lacks the cavity break a run?** Yes, if the tool crimped any other cavity of
    it, since the spec counts the tool's consecutive serials. On a line that alternates two kinds of
    harness, a cavity that only one of them has is then never flagged, though it's in the table.
+5. **Does crimping a serial again give it a new place in the tool's order?** We say no: its first
+   crimp by that tool, of any cavity, decides. So three harnesses that are reworked one after another,
+   and all fail again, flag nothing if they were first crimped apart. The alternative is to place each
+   failure by its own crimp.
+6. **Can crimp times be trusted as they're written?** We say yes, and take one with no offset as UTC.
+   So the order is wrong, with no warning, if only some of a tool's times have an offset, if local
+   times span the hour when clocks go back, or if an unset time is written as `0001-01-01 00:00`. The
+   alternative is to be told the plant's zone and the day, and list the times that don't fit.
+7. **Should an unreadable row still hold its serial's place?** We say no, since any of its cells may
+   be wrong. So an unreadable PASS between failures can flag a good tool, and an unreadable FAIL can
+   hide a flag. The mail warns that the findings may change.
+8. **Should the lead be able to tell notes from the report?** Notes go out unmarked, so one can read
+   "No tool is flagged.", or look like a row of the table that the total leaves out. The alternative
+   is to put a mark before each added line, or to move them all under a heading.
+9. **Can a file have a second header, or a cell with a line break?** We say no, and read every line
+   alone, by the first header. The odd lines are listed as unreadable, but rows below a header with
+   another order are misread, and a line inside a cell counts if it looks like a row.
 
 ## Rules that must always hold
 1. When a serial was retested, only its latest result counts.
@@ -48,5 +65,6 @@
   consecutive serials.
 - A day with no failures is still mailed. If no row could be read, the subject says so.
 - In the sheets, a `'` goes before a cell that a spreadsheet would run as a formula or change to a
-  number.
+  number. A code such as MAR12 gets none, so Excel may show it as a date.
+- Notes have to be saved as UTF-8. Any other bytes are sent as U+FFFD.
 - The mail has one recipient, and sending is tried once.

@@ -21,7 +21,8 @@ Build it with `stet release -o out/crimp-mailer`, and keep the files in out/ tog
   If the relay needs a login, set `SMTP_LOGIN` to `user:password@HOST`, with the relay's host.
 
 It exits with 0 if the relay accepted the mail, 1 if nothing was sent, 2 for a bad file, option or
-setting, and 3 if the relay may have taken the mail but didn't confirm it.
+setting, and 3 if the relay may have taken the mail but didn't confirm it. It waits up to ten minutes
+for that. If you stop it meanwhile, it says nothing, and the mail may still arrive.
 
 ## The tester's file
 
@@ -36,11 +37,12 @@ tested.** [NOTES.md](NOTES.md) has this and the other choices that the spec left
 
 ## What's proved, and what's tested
 
-Proved, for every input on which the program doesn't crash:
-- **Reading.** A file's contents are refused only for their header. Each line below it, unless it's
-  blank, becomes either one result or one unreadable row, in the file's order. A result has just what
-  its line says. A line is set aside only if it can't be read, and keeps its whole text, with U+FFFD
-  for any bytes that aren't UTF-8.
+Proved, for every input on which the program doesn't crash and isn't stopped:
+- **Reading.** A file's contents are refused only if no comma, semicolon, tab or bar splits the first
+  line into a header with our columns. Each line below it, unless it's blank, becomes either one
+  result or one unreadable row, in the file's order. A result has just what its line says. A line is
+  set aside only if it can't be read, and keeps its whole text, with U+FFFD for any bytes that aren't
+  UTF-8.
 - **Retests.** The failures that count are exactly the failing rows with no later row for the same
   serial and cavity.
 - **The table.** It has a row for each tool and cavity with such failures, with the right count. The
@@ -52,10 +54,11 @@ Proved, for every input on which the program doesn't crash:
   file that was named. Its text has that table, those flags and the number of any unreadable rows. Its
   sheets read back as exactly the failures that count and the unreadable rows, apart from the `'` that
   guards a cell. If any result was read, its subject has the numbers of flagged tools and failures.
-- **Notes.** With `--edit`, the mail's text has every line of the report, in order, and every line
-  that the engineer added, not counting blank lines or the spaces around a line. The check of an edited
-  draft passes if and only if the report's lines are there and a line was added. Nothing checks what a
-  note says, so one can look like a line of the report.
+- **Notes.** With `--edit`, the mail's text has every line of the report, in order, and the words
+  of every line that the engineer added, not counting blank lines or the spaces around a line. The
+  check of an edited draft passes if and only if the report's lines are there and a line was added.
+  Nothing checks what a note says, so one can look like a line of the report. Once the editor has
+  returned the notes, they're written to standard output, or failing that to standard error.
 - **Sending.** A run sends at most one mail, and a dry run sends none. Any other run that gets past
   its options exits with 0 if and only if the relay accepted the mail, and only then says "sent to". If
   it's unknown whether the relay took it, the exit code is 3.
@@ -63,13 +66,17 @@ Proved, for every input on which the program doesn't crash:
 The proofs rely on Stet's libraries, such as for what CSV is and what the relay answered.
 
 Only tested:
-- Guessing the separator, and turning a `crimped_at` cell into a time. The proofs take both as given.
-- Lining up the table, the order of its rows and of the notes, that a flag shows its cavity's *first*
-  three serials, the reasons and quotes for unreadable rows, and the rest of the wording.
-- That the mail's HTML version shows the same as its text.
+- Taking the spaces off a cell, and turning a `crimped_at` cell into a time. The proofs take both as
+  given.
+- The warning that the last row may have been cut off.
+- Lining up the table, the order of its rows, that a flag shows its cavity's *first* three serials,
+  the reasons and quotes for unreadable rows, and the rest of the wording, including that the text
+  says nothing more.
+- That each note keeps its place and its own line, and that the editor's instructions aren't sent.
+- That the mail is from the `--from` address, and that its HTML version shows the same as its text.
 - Running the editor, encoding the mail, the talk with the relay, and the choice of exit code 1 or 2.
   So it's only tested that a run with nothing wrong does send its mail.
 
 The built program's mail is compared with a plain model on random days, and on one of 500,000 rows,
-which takes about a second and 500 MB. TLS and logins have only been tried with a simulated relay, and
+which takes about a second and 500 MB. The tests try TLS and logins only with a simulated relay, and
 the editor with shell scripts in its place.
