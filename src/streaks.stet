@@ -57,7 +57,7 @@ pub spec fn crimp_order(rows: [Row], tool: Text) -> [Text] {
 }
 
 // The file's order decides between equal times, and so it's kept if there are no times.
-fn sorted_by_crimp_time(rows: [Row]) -> List<Row> {
+pub fn sorted_by_crimp_time(rows: [Row]) -> List<Row> {
   claim result.sorted(was_crimped_before) and keeps_ties(result, rows, was_crimped_before)
 
   rows.sorted_by(row => row.crimped_at else Moment.epoch())

@@ -98,15 +98,12 @@ fn group_failures(failures: [Row]) -> List<Group> {
   var groups = counts.map(((tool, cavity), failure_count) => Group { tool, cavity, failure_count })
   prove summarizes(groups, failures)
 
-  // The worst come first. Comparing sizes puts position 9 before position 10.
-  groups.sort_by(
-    group => (
-      -group.failure_count,
-      group.tool[..],
-      group.cavity.connector[..],
-      group.cavity.position.size,
-      group.cavity.position[..],
-    )
-  )
+  // The worst come first.
+  groups.sort_by(group => (-group.failure_count, tie_order(group.tool, group.cavity)))
   groups
+}
+
+// The order of cavities with equal counts. Comparing sizes puts position 9 before position 10.
+pub fn tie_order(tool: Str, cavity: Cavity) -> (Str, Str, Int, Str) {
+  (tool, cavity.connector, cavity.position.size, cavity.position)
 }
