@@ -10,6 +10,7 @@ import ./message
 import ./notes
 import ./report { Report, failures_sheet_name, unreadable_sheet_name }
 import ./results
+import ./watch_list { Threshold }
 
 // One run never sends a second mail, makes no other connection, and starts no program but the
 // editor.
@@ -21,8 +22,9 @@ claim never uses network except [mail.send, network.io]
 // draft, or else has all of the draft and all that the editor saved.
 claim before mail.send(_, sent, _) {
   any cli.read<Options>(_, _, _, _, _) returned options {
-    any read_report(file) returned report {
+    any read_report(file, threshold) returned report {
       file.path() == options.file.path()
+        and threshold == options.watch
         and options.to is some(to)
         and smtp.Address.parse(to) is some(lead)
         and message.is_only_for(sent, lead)
@@ -50,22 +52,27 @@ claim before mail.send(_, sent, _) {
 
 // Mails the line lead a day's continuity failures, grouped by crimp tool and cavity.
 data Options {
-  file: cli.File,   // the tester's CSV file
-  to: Text?,        // the line lead's address
-  sender: Text?,    // your own address
-  add_notes: Bool,  // open the draft in $VISUAL or $EDITOR, to add notes
-  dry_run: Bool,    // print the mail's text, and send nothing
-  no_tls: Bool,     // don't use TLS, for a relay on this machine
+  file: cli.File,     // the tester's CSV file
+  to: Text?,          // the line lead's address
+  sender: Text?,      // your own address
+  add_notes: Bool,    // open the draft in $VISUAL or $EDITOR, to add notes
+  watch: Threshold?,  // list the cavities that failed K of N consecutive first tests
+  dry_run: Bool,      // print the mail's text, and send nothing
+  no_tls: Bool,       // don't use TLS, for a relay on this machine
 }
 
 Options is cli.Cli {
-  file as "FILE", to as "--to ADDRESS", sender as "--from ADDRESS", add_notes as "-e --edit"
+  file as "FILE",
+  to as "--to ADDRESS",
+  sender as "--from ADDRESS",
+  add_notes as "-e --edit",
+  watch as "--watch K/N"
 }
 
 // The ways that a run can fail.
 type Failure = bad_input(reason: Text) | not_sent(reason: Text) | maybe_sent
 
-fn read_report(file: cli.File) -> Report {
+fn read_report(file: cli.File, threshold: Threshold?) -> Report {
   claim if succeeds {
     any io.read(path, _) returned contents {
       path == file.path() and results.read(contents) == result.day
@@ -78,7 +85,7 @@ fn read_report(file: cli.File) -> Report {
   }
 
   (folder_or_name, name) = file.text().cut_last('/')
-  Report.new(name else folder_or_name, day)
+  Report.new(name else folder_or_name, day, threshold)
 }
 
 fn parse_address(option: Str, given: Text?) -> smtp.Address {
@@ -144,7 +151,7 @@ fn run(options: Options) {
     }
   }
 
-  report = read_report(options.file)
+  report = read_report(options.file, options.watch)
   if options.dry_run {
     _ = prepare_body(report.draft(), options.add_notes)
     return

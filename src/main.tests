@@ -129,3 +129,35 @@ test "--edit sends nothing if there's no editor" with scenarios {
       == failure(2, "--edit needs VISUAL or EDITOR to name an editor")
   })
 }
+
+test "--watch puts its count in the subject, and its list after the flags" with scenarios {
+  (value, count, list) = each(
+    ("3/10", "1 cavity", "1 cavity to watch, for at least 3 failures in 10 first tests:"),
+    ("02/0002", "1 cavity", "1 cavity to watch, for at least 2 failures in 2 first tests:"),
+    ("999/999", "0 cavities", "No cavity to watch."),
+  )
+
+  with_tool(() => {
+    since = checkpoint()
+    ended = run_command("{send} --watch {value}")
+    expect ended.exit_code == 0 and ended.stdout.contains("S1, S2 and S3\n\n{list}\n")
+    expect since.outgoing_calls("MAIL")[0].header("subject")
+      == "Crimp faults in day.csv: 1 tool flagged, 3 failures, {count} to watch, 1 unreadable row"
+  })
+}
+
+test "any other value of --watch is refused, and nothing is sent" with scenarios {
+  with_tool(() => {
+    since = checkpoint()
+    for value in [
+      "4/3", "1/3", "0/0", "2/1000", "2/18446744073709551626", "3", "3/", "/10", "3/10/10", "+3/10",
+      "3/+10", "-3/10", "3.0/10", "3/1_0", "'3 /10'", "'3/10 '", "٣/10", "K/N", "''", "",
+      "3/10 --watch 3/10",
+    ] {
+      ended = run_command("{send} --watch {value}")
+      expect ended.exit_code == 2 and ended.stdout == "" and ended.stderr.contains("--watch")
+    }
+
+    expect since.outgoing_calls("MAIL").is_empty()
+  })
+}

@@ -5,6 +5,8 @@ import ./results { Cavity, Results }
 import ./streaks { Streak, crimp_order, is_streak }
 import ./substrings
 import ./tally { Tally, standing_failures }
+import ./watch { Watch }
+import ./watch_list { Threshold }
 
 pub const failures_sheet_name = "failing-rows.csv"
 pub const unreadable_sheet_name = "unreadable-rows.csv"
@@ -15,19 +17,30 @@ const max_quoted_bytes = 120
 
 const table_alignments: List<unicode.Align> = [:left, :left, :left, :right]
 
-pub type Report { file_name: Text, pub readonly day: Results, tally: Tally, streaks: List<Streak> }
+pub type Report {
+  file_name: Text,
+  pub readonly day: Results,
+  tally: Tally,
+  streaks: List<Streak>,
+  pub readonly watch: Watch?,  // It's none without `--watch`, or if no row could be read.
+}
   claim @tally.failures == standing_failures(@day.rows)
   claim every streak: Streak {
     @streaks.has(streak) == is_streak(streak, crimp_order(@day.rows, streak.tool), @tally.failures)
   }
 
-pub fn Report.new(file_name: Str, take day: Results) -> Report {
+pub fn Report.new(file_name: Str, take day: Results, threshold: Threshold? = none) -> Report {
   claim result.day == old day
 
   tally = Tally.new(day.rows)
   Report {
     file_name: printf.replace_control_chars(file_name),
     streaks: streaks.find(day.rows, tally.failures),
+    watch: if threshold is some(given) and not day.rows.is_empty() {
+      Watch.new(day.rows, given)
+    } else {
+      none
+    },
     tally,
     day,
   }
@@ -84,6 +97,7 @@ pub fn Report.subject(self) -> Text {
     )
   }
 
+  if @watch is some(watched) { subject.add(", {watched.headline()}") }
   if @has_unreadable_rows() {
     subject.add(", {@day.unreadable.size.with_noun("unreadable row")}")
   }
@@ -98,9 +112,10 @@ pub fn Report.draft(self) -> Text {
   var paragraphs: List<Text> = [
     "Crimp faults in {@file_name}: {@day.rows.size.with_noun("row")} read.\n",
     @flags(),
-    @summary_table(),
-    order_note(@day.has_crimp_times),
   ]
+  if @watch is some(watched) { paragraphs.push(watched.list()) }
+  paragraphs.push(@summary_table())
+  paragraphs.push(order_note(@day.has_crimp_times))
   if @has_unreadable_rows() { paragraphs.push(@unreadable_list()) }
   if @day.unfinished_line is some(line) {
     paragraphs.push(

@@ -6,6 +6,19 @@ import ./tally { tie_order }
 // The K and N of `--watch K/N`.
 pub data Threshold { failures: Int, tests: Int } where 2 <= failures <= tests <= 999
 
+pub Threshold is Shown, FromText {
+  misfit = "must be K/N, such as 3/10, with 2 <= K <= N <= 999"
+
+  fn text(self) -> Text { "{@failures}/{@tests}" }
+
+  fn read(text: Str) -> Threshold? {
+    (before, after) = text.cut('/')
+    failures = try before.parse_digits(10)
+    tests = try (try after).parse_digits(10)
+    if 2 <= failures <= tests <= 999 { Threshold { failures, tests } } else { none }
+  }
+}
+
 // Consecutive first tests of one tool and cavity.
 pub data Stretch { failed: Int, tested: Int, first_serial: Text, last_serial: Text }
 

@@ -1,0 +1,29 @@
+// Words what `--watch` adds to the report, all of which goes by first tests.
+import ./first_tests
+import ./results { Row }
+import ./watch_list { Threshold, Watched }
+
+pub type Watch { threshold: Threshold, pub readonly cavities: List<Watched> }
+
+pub fn Watch.new(rows: [Row], threshold: Threshold) -> Watch {
+  firsts = first_tests.find(rows)
+  Watch { threshold, cavities: watch_list.find(firsts, threshold) }
+}
+
+// This is in the subject too.
+pub fn Watch.headline(self) -> Text { "{@cavities.size.with_noun("cavity", "cavities")} to watch" }
+
+pub fn Watch.list(self) -> Text {
+  if @cavities.is_empty() { return "No cavity to watch.\n" }
+
+  var text = "{@headline()}, for at least {@threshold.failures} failures in {@threshold.tests} first tests:\n"
+  for watched in @cavities { text.add(list_line(watched)) }
+  text
+}
+
+fn list_line(watched: Watched) -> Text {
+  Watched { tool, cavity, worst, failed, tested } = watched
+  "- {tool}: {cavity.connector} cavity {cavity.position} failed {worst.failed} of {worst.tested}, "
+    + "from {worst.first_serial} to {worst.last_serial}, "
+    + "and {failed.with_commas()} of {tested.with_commas()} in all\n"
+}
