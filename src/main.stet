@@ -10,6 +10,7 @@ import ./message
 import ./notes
 import ./report { Report, failures_sheet_name, unreadable_sheet_name }
 import ./results
+import ./watch { first_failures_sheet_name }
 import ./watch_list { Threshold }
 
 // One run never sends a second mail, makes no other connection, and starts no program but the
@@ -30,7 +31,8 @@ claim before mail.send(_, sent, _) {
         and message.is_only_for(sent, lead)
         and sent.subject == report.subject()
         and sent.html == message.as_html(sent.text)
-        and sent.attachments.size == (if report.day.unreadable.is_empty() { 1 } else { 2 })
+        and sent.attachments.size
+          == 1 + Int(report.day.unreadable.size > 0) + Int(report.watch is not none)
         and message.is_sheet(sent.attachments[0], failures_sheet_name, report.failures_sheet())
         and (report.day.unreadable.is_empty()
           or message.is_sheet(
@@ -38,6 +40,13 @@ claim before mail.send(_, sent, _) {
             unreadable_sheet_name,
             report.unreadable_sheet(),
           ))
+        and (if report.watch is some(watched) {
+          message.is_sheet(
+            sent.attachments[sent.attachments.size - 1],
+            first_failures_sheet_name,
+            watched.sheet(report.day.column_names),
+          )
+        })
         and if options.add_notes {
           notes.keeps_lines(sent.text, report.draft())
             and any user.any_editor(_, _, _) returned :saved(edited) {

@@ -3,20 +3,34 @@ import csv
 import markup
 import smtp
 import ./report { Report, failures_sheet_name, unreadable_sheet_name }
+import ./watch { first_failures_sheet_name }
 
 // `body` is the report's draft, with any notes.
 pub fn compose(report: Report, body: Str, sender: smtp.Address, lead: smtp.Address) -> smtp.Mail {
   claim result.text == body and result.html == as_html(body) and result.subject == report.subject()
   claim is_only_for(result, lead) and result.sender.address == sender
-  claim result.attachments.size == if report.has_unreadable_rows() { 2 } else { 1 }
+  claim result.attachments.size
+    == 1 + Int(report.has_unreadable_rows()) + Int(report.watch is not none)
   claim is_sheet(result.attachments[0], failures_sheet_name, report.failures_sheet())
   claim if report.has_unreadable_rows() {
     is_sheet(result.attachments[1], unreadable_sheet_name, report.unreadable_sheet())
   }
 
+  claim if report.watch is some(watched) {
+    is_sheet(
+      result.attachments[result.attachments.size - 1],
+      first_failures_sheet_name,
+      watched.sheet(report.day.column_names),
+    )
+  }
+
   var attachments: List<smtp.Attachment> = [sheet(failures_sheet_name, report.failures_sheet())]
   if report.has_unreadable_rows() {
     attachments.push(sheet(unreadable_sheet_name, report.unreadable_sheet()))
+  }
+
+  if report.watch is some(watched) {
+    attachments.push(sheet(first_failures_sheet_name, watched.sheet(report.day.column_names)))
   }
 
   smtp.Mail {

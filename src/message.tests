@@ -1,9 +1,10 @@
 import html
 import printf
 import ./samples { day_of }
+import ./watch_list { Threshold }
 
-fn mail_for(rows: [Str]) -> smtp.Mail {
-  report = Report.new("day.csv", day_of(rows))
+fn mail_for(rows: [Str], threshold: Threshold? = none) -> smtp.Mail {
+  report = Report.new("day.csv", day_of(rows), threshold)
   address = smtp.Address.parse("lead@plant.example") else panic("that's an address")
   compose(report, report.draft(), address, address)
 }
@@ -63,4 +64,41 @@ test "an unreadable row reads back whole from its sheet" (cells: List<Text>) {
   text = "={cells.join(",").replace("\n", "")},,,,,,x"
   sheet = csv.rows(sheets_of(mail_for([text]))[1].1, ',')
   expect sheet.size == 2 and csv.unescape_formula(sheet[1][2]) == text
+}
+
+const two_of_three = Threshold { failures: 2, tests: 3 }
+const first_header = "\u{feff}line,latest,serial,connector,cavity,tool,result\r\n"
+
+test "--watch attaches the failed first tests last, and leaves the other sheets alone" {
+  rows: List<Str> = [
+    "S2,J1,3,T1,fail",
+    "007,=A1,3,T1,FAIL",
+    "S3,J1,3,T1,PASS",
+    "S3,J1",
+    "S2,J1,3,HAND,pass",
+    "S3,J1,3,T1,FAIL",
+    "007,=A1,3,T1,FAIL",
+  ]
+
+  guarded = `"'007","'=A1","3","T1","FAIL"`
+  expect sheets_of(mail_for(rows))[0].1.ends_with("\"8\",{guarded}\r\n")
+
+  sheet = "{first_header}2,PASS,S2,J1,3,T1,fail\r\n\"3\",\"FAIL\",{guarded}\r\n"
+  expect sheets_of(mail_for(rows, two_of_three))
+    == sheets_of(mail_for(rows)) + [("first-test-failures.csv", sheet)]
+}
+
+test "--watch attaches its sheet even on a clean day" {
+  mail = mail_for(["S1,J1,3,T1,PASS"], two_of_three)
+  expect mail.subject == "Crimp faults in day.csv: 0 tools flagged, 0 failures, 0 cavities to watch"
+  expect sheets_of(mail)
+    == [("failing-rows.csv", header), ("first-test-failures.csv", first_header)]
+}
+
+test "--watch adds nothing if no row could be read" {
+  row = each("", "S1,J1,3,T1,OPEN")
+  watched = mail_for([row], two_of_three)
+  plain = mail_for([row])
+  expect watched.subject == plain.subject and watched.text == plain.text
+  expect sheets_of(watched) == sheets_of(plain)
 }

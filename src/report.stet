@@ -37,7 +37,7 @@ pub fn Report.new(file_name: Str, take day: Results, threshold: Threshold? = non
     file_name: printf.replace_control_chars(file_name),
     streaks: streaks.find(day.rows, tally.failures),
     watch: if threshold is some(given) and not day.rows.is_empty() {
-      Watch.new(day.rows, given)
+      Watch.new(day.rows, tally.failures, given)
     } else {
       none
     },

@@ -1,13 +1,21 @@
 // Words what `--watch` adds to the report, all of which goes by first tests.
-import ./first_tests
+import ./first_tests { FirstFailure }
 import ./results { Row }
 import ./watch_list { Threshold, Watched }
 
-pub type Watch { threshold: Threshold, pub readonly cavities: List<Watched> }
+pub const first_failures_sheet_name = "first-test-failures.csv"
 
-pub fn Watch.new(rows: [Row], threshold: Threshold) -> Watch {
+pub type Watch {
+  threshold: Threshold,
+  pub readonly cavities: List<Watched>,
+  pub readonly failures: List<FirstFailure>,
+}
+
+// `standing` has the failures that no later row retests.
+pub fn Watch.new(rows: [Row], standing: [Row], threshold: Threshold) -> Watch {
   firsts = first_tests.find(rows)
-  Watch { threshold, cavities: watch_list.find(firsts, threshold) }
+  failures = first_tests.failures(firsts, standing)
+  Watch { threshold, cavities: watch_list.find(firsts, threshold), failures }
 }
 
 // This is in the subject too.
@@ -26,4 +34,14 @@ fn list_line(watched: Watched) -> Text {
   "- {tool}: {cavity.connector} cavity {cavity.position} failed {worst.failed} of {worst.tested}, "
     + "from {worst.first_serial} to {worst.last_serial}, "
     + "and {failed.with_commas()} of {tested.with_commas()} in all\n"
+}
+
+// A header, and then each failed first test, after its line number and its latest result.
+pub fn Watch.sheet(self, column_names: List<Text>) -> List<List<Text>> {
+  var sheet: List<List<Text>> = [["line", "latest"] + column_names]
+  for FirstFailure { row, is_repaired } in @failures {
+    sheet.push(["{row.line}", if is_repaired { "PASS" } else { "FAIL" }] + row.cells)
+  }
+
+  sheet
 }

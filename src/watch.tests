@@ -1,7 +1,9 @@
 import ./samples { day_of }
+import ./tally { Tally }
 
 fn watch_of(rows: [Text], failures: Int = 2, tests: Int = 2) -> Watch {
-  Watch.new(day_of(rows.map(row => row[..])).rows, Threshold { failures, tests })
+  day = day_of(rows.map(row => row[..]))
+  Watch.new(day.rows, Tally.new(day.rows).failures, Threshold { failures, tests })
 }
 
 test "a cavity is listed though each failure was repaired" {
