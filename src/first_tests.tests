@@ -38,3 +38,26 @@ test "a failure is repaired only if its latest result is a pass" {
 test "a failure on a retest isn't a failed first test" {
   expect repairs(["S1,J1,3,T1,PASS", "S1,J1,3,T1,FAIL"]) == []
 }
+
+fn counts_for(rows: [Text]) -> List<ToolCounts> {
+  day = day_of(rows.map(row => row[..]))
+  firsts = find(day.rows)
+  count_by_tool(firsts, failures(firsts, Tally.new(day.rows).failures))
+}
+
+test "a repair counts for the tool of the first test, and a tool with only retests has no row" {
+  expect counts_for(["A,J1,3,T1,FAIL", "A,J1,4,T1,FAIL", "B,J1,3,T1,PASS", "A,J1,3,HAND,PASS"])
+    == [ToolCounts { tool: "T1", tested: 3, failed: 2, repaired: 1 }]
+}
+
+test "the highest exact rate comes first, and ties go by tool" {
+  // T1 and T2 both show as 0.50%.
+  var rows = List<Text>()
+  for (tool, failed, tested) in [("T1", 1, 201), ("T2", 1, 200), ("T9", 2, 4), ("T10", 1, 2)] {
+    for at in 0..tested {
+      rows.push("{tool}-{at},J1,3,{tool},{if at < failed { "FAIL" } else { "PASS" }}")
+    }
+  }
+
+  expect counts_for(rows).map(counts => counts.tool) == ["T10", "T9", "T2", "T1"]
+}

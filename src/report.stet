@@ -115,6 +115,7 @@ pub fn Report.draft(self) -> Text {
   ]
   if @watch is some(watched) { paragraphs.push(watched.list()) }
   paragraphs.push(@summary_table())
+  if @watch is some(watched) { paragraphs.push(watched.tool_table()) }
   paragraphs.push(order_note(@day.has_crimp_times))
   if @has_unreadable_rows() { paragraphs.push(@unreadable_list()) }
   if @day.unfinished_line is some(line) {

@@ -23,4 +23,24 @@ test "one harness that keeps failing doesn't put its cavity on the list" {
 test "large counts have commas" {
   watch = watch_of(List.filled_by(1200, at => "S{at},J1,3,T1,FAIL"), 999, 999)
   expect watch.list().ends_with("failed 999 of 999, from S0 to S998, and 1,200 of 1,200 in all\n")
+  expect watch.tool_table().ends_with("\nTotal   1,200   1,200         0  100.00%\n")
+}
+
+test "the table has a row for each tool, and a total" {
+  watch = watch_of(["A,J1,3,T1,FAIL", "A,J1,4,T2,FAIL", "B,J1,3,T1,PASS", "A,J1,4,T1,PASS"])
+  expect watch.tool_table() == """
+    First tests, before any repair. The failing ones are in first-test-failures.csv.
+
+    Tool   Tested  Failed  Repaired     Rate
+    T2          1       1         1  100.00%
+    T1          2       1         0   50.00%
+    Total       3       2         1   66.67%
+
+    """
+}
+
+test "a rate has two decimals, with halves rounded up" {
+  expect rate(0, 7) == "0.00%" and rate(1, 3) == "33.33%" and rate(1, 32) == "3.13%"
+  expect rate(1, 20_000) == "0.01%" and rate(1, 20_001) == "0.00%"
+  expect rate(201, 20_000) == "1.01%" and rate(19_999, 20_000) == "100.00%"
 }
