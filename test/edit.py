@@ -39,6 +39,15 @@ for start in ["- T2: J1 cavity 4", "- Line 6"]:
     assert (ended.returncode, mails) == (1, []), ended
     assert f"changed or removed: {start}" in ended.stderr, ended
 
+# What --watch adds is part of the report too.
+watch = ["--watch", "2/3"]
+ended, [mail] = edit(add_note, *watch)
+assert relay.body(mail) == relay.run("--dry-run", *watch)[0].stdout + with_note.removeprefix(draft)
+for part in ["1 cavity to watch", "failed 3 of 3", "First tests", "Repaired", "100.00%"]:
+    ended, mails = edit(add_note + f'sed "/{part}/d" "$1" > changed && cat changed > "$1"', *watch)
+    assert (ended.returncode, mails) == (1, []), ended
+    assert "changed or removed: " in ended.stderr and part in ended.stderr, ended
+
 # If the mail's text can't be printed, nothing is sent, and the notes still aren't lost.
 reader, writer = os.pipe()
 os.close(reader)

@@ -1,7 +1,9 @@
 #!/usr/bin/env python3
 """Compares the mail with a plain reading of the spec, on random days and on one very large one."""
 import collections
+import fractions
 import html
+import math
 import random
 import re
 import time
@@ -89,8 +91,90 @@ def check(*shape):
     return bool(flagged), len(rows) + len(unreadable), seconds
 
 
+def watch_list(firsts, k, n):
+    """Returns the list's lines, after counting every stretch afresh."""
+    by_cavity = collections.defaultdict(list)
+    for row in sorted(firsts, key=lambda row: (row.crimped_at, row.line)):
+        by_cavity[row.tool, row.connector, row.cavity].append(row)
+    lines = []
+    for (tool, connector, cavity), tests in by_cavity.items():
+        stretches = [tests[at:at + n] for at in range(len(tests) - n + 1)] or [tests]
+        worst = max(stretches, key=failure_count)
+        if failure_count(worst) >= k:
+            lines.append((
+                -failure_count(worst), tool, connector, int(cavity),
+                f"- {tool}: {connector} cavity {cavity} failed {failure_count(worst)} of {len(worst)}, "
+                f"from {worst[0].serial} to {worst[-1].serial}, "
+                f"and {failure_count(tests):,} of {len(tests):,} in all\n"))
+    return [line[-1] for line in sorted(lines)]
+
+
+def failure_count(rows):
+    return sum(row.result == "FAIL" for row in rows)
+
+
+def tool_table(firsts, latest):
+    def rate(tests):
+        return fractions.Fraction(failure_count(tests), len(tests))
+
+    def cells(name, tests):
+        repaired = sum(row.result == "FAIL" and latest[row[1:4]] == "PASS" for row in tests)
+        hundredths = math.floor(rate(tests) * 10000 + fractions.Fraction(1, 2))
+        return [name, f"{len(tests):,}", f"{failure_count(tests):,}", f"{repaired:,}",
+                f"{hundredths / 100:.2f}%"]
+
+    by_tool = collections.defaultdict(list)
+    for row in firsts:
+        by_tool[row.tool].append(row)
+    tools = sorted(by_tool, key=lambda tool: (-rate(by_tool[tool]), tool))
+    table = [["Tool", "Tested", "Failed", "Repaired", "Rate"],
+             *(cells(tool, by_tool[tool]) for tool in tools), cells("Total", firsts)]
+    widths = [max(map(len, column)) for column in zip(*table)]
+    return "".join(
+        "  ".join([row[0].ljust(widths[0]), *map(str.rjust, row[1:], widths[1:])]) + "\n"
+        for row in table)
+
+
+def check_watch(k, n, *shape):
+    """Checks that --watch adds just its four things to the mail, and returns the list's size."""
+    rows, _ = write_day(*shape)
+    _, [plain] = relay.run("--no-tls")
+    _, [mail] = relay.run("--no-tls", "--watch", f"{k}/{n}")
+    firsts = sorted({row[1:4]: row for row in reversed(rows)}.values())
+    latest = {row[1:4]: row.result for row in rows}
+
+    lines = watch_list(firsts, k, n)
+    count = "1 cavity to watch" if len(lines) == 1 else f"{len(lines):,} cavities to watch"
+    assert mail["Subject"] == re.sub("failures?", rf"\g<0>, {count}", plain["Subject"]), shape
+
+    heading = f"{count}, for at least {k} failures in {n} first tests:\n"
+    paragraph = heading + "".join(lines) if lines else "No cavity to watch.\n"
+    title, flags, rest = relay.body(plain).split("\n\n", 2)
+    table, order, rest = rest.partition("The order of crimping")
+    assert relay.body(mail) == (
+        f"{title}\n\n{flags}\n\n{paragraph}\n{table}"
+        "First tests, before any repair. The failing ones are in first-test-failures.csv.\n\n"
+        f"{tool_table(firsts, latest)}\n{order}{rest}"), shape
+
+    sheets = relay.sheets(plain)
+    _, *names = sheets["failing-rows.csv"][0]
+    # As in failing-rows.csv, a ' keeps a spreadsheet from changing a time.
+    sheet = [["line", "latest", *names]] + [
+        [str(row.line), latest[row[1:4]], *row[1:6]] + [f"'{row.crimped_at}"] * bool(row.crimped_at)
+        for row in firsts if row.result == "FAIL"]
+    assert list(relay.sheets(mail).items()) == [
+        *sheets.items(), ("first-test-failures.csv", sheet)], shape
+    return len(lines)
+
+
 were_flagged = {check(seed, 8, 4, 2, 0.4, seed % 2 == 0)[0] for seed in range(100)}
 assert were_flagged == {True, False}
+
+sizes = {
+    check_watch(k, n, seed, 12, 4, 3, 0.3, seed % 2 == 0)
+    for k, n in [(2, 2), (2, 3), (3, 5), (4, 10), (5, 999)] for seed in range(20)}
+assert sizes >= {0, 1, 2, 3}
+assert check_watch(100, 999, 0, 1500, 22, 2, 0.1, True) > 0
 
 _, row_count, seconds = check(0, 4000, 100, 20, 0.1, True)
 print(f"{row_count:,} rows took {seconds:.1f} s")
