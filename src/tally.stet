@@ -34,7 +34,7 @@ pub spec fn standing_failures(rows: [Row]) -> [Row] {
     .map(at => rows[at])
 }
 
-spec fn is_retested(rows: [Row], at: Int) -> Bool {
+pub spec fn is_retested(rows: [Row], at: Int) -> Bool {
   any later in at + 1..rows.size {
     rows[later].serial == rows[at].serial and rows[later].cavity == rows[at].cavity
   }
