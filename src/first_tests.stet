@@ -80,7 +80,7 @@ pub spec fn are_first_failures(failures: [FirstFailure], rows: [Row]) -> Bool {
     }
 }
 
-spec fn ends_in_pass(rows: [Row], serial: Text, cavity: Cavity) -> Bool {
+pub spec fn ends_in_pass(rows: [Row], serial: Text, cavity: Cavity) -> Bool {
   any at, row in rows {
     row.serial == serial
       and row.cavity == cavity

@@ -88,6 +88,10 @@ fn read_report(file: cli.File, threshold: Threshold?) -> Report {
     }
   }
 
+  claim if succeeds {
+    result.watch?.threshold == if result.day.rows.is_empty() { none } else { threshold }
+  }
+
   bytes = io.read(file.path()) catch e { fail Failure.bad_input("{e}") }
   day = results.read(bytes) catch problem {
     fail Failure.bad_input("{file.text()}, line 1: {problem}")

@@ -28,9 +28,11 @@ pub type Report {
   claim every streak: Streak {
     @streaks.has(streak) == is_streak(streak, crimp_order(@day.rows, streak.tool), @tally.failures)
   }
+  claim if @watch is some(watched) { watched.is_true_of(@day.rows) }
 
 pub fn Report.new(file_name: Str, take day: Results, threshold: Threshold? = none) -> Report {
   claim result.day == old day
+  claim result.watch?.threshold == if result.day.rows.is_empty() { none } else { threshold }
 
   tally = Tally.new(day.rows)
   Report {
@@ -44,6 +46,17 @@ pub fn Report.new(file_name: Str, take day: Results, threshold: Threshold? = non
     tally,
     day,
   }
+}
+
+// The option never changes a flag, the failure table or the other sheets.
+pub proof fn watching_changes_nothing_else(file_name: Str, day: Results, threshold: Threshold) {
+  claim Report.new(file_name, day, threshold).flags() == Report.new(file_name, day).flags()
+  claim Report.new(file_name, day, threshold).summary_table()
+    == Report.new(file_name, day).summary_table()
+  claim Report.new(file_name, day, threshold).failures_sheet()
+    == Report.new(file_name, day).failures_sheet()
+  claim Report.new(file_name, day, threshold).unreadable_sheet()
+    == Report.new(file_name, day).unreadable_sheet()
 }
 
 fn Report.flagged_tools(self) -> Set<Text> {
@@ -88,6 +101,10 @@ pub fn Report.subject(self) -> Text {
     )
   }
 
+  claim if @watch is some(watched) {
+    result.contains(", {watched.cavities.size.with_noun("cavity", "cavities")} to watch")
+  }
+
   var subject = "Crimp faults in {@file_name}: "
   if @day.rows.is_empty() {
     subject.add("no results were read")
@@ -108,6 +125,9 @@ pub fn Report.subject(self) -> Text {
 pub fn Report.draft(self) -> Text {
   claim result.contains(@flags()) and result.contains(@summary_table())
   claim if @day.unreadable.size > 0 { result.contains(@unreadable_list()) }
+  claim if @watch is some(watched) {
+    result.contains(watched.list()) and result.contains(watched.tool_table())
+  }
 
   var paragraphs: List<Text> = [
     "Crimp faults in {@file_name}: {@day.rows.size.with_noun("row")} read.\n",
