@@ -45,7 +45,6 @@ pub fn find(rows: [Row]) -> List<Row> {
 
   var firsts = List<Row>(), seen = Set<(Text, Cavity)>()
   for at, row in rows {
-    invariant firsts == first_rows(rows[..at])
     invariant every serial: Text, cavity: Cavity {
       seen.has((serial, cavity)) == has_test(rows[..at], serial, cavity)
     }

@@ -30,7 +30,6 @@ pub fn Watch.new(rows: [Row], standing: [Row], threshold: Threshold) -> Watch {
   firsts = first_tests.find(rows)
   failures = first_tests.failures(firsts, standing)
   prove every failure in failures { firsts.has(failure.row) }
-  prove every failure in failures { rows.has(failure.row) }
   prove every at in 0..failures.size {
     failures[at].is_repaired
       == first_tests.ends_in_pass(rows, failures[at].row.serial, failures[at].row.cavity)

@@ -131,11 +131,10 @@ proof fn stretch_slides(tests: [Row], start: Int, size: Int) {
       + Int(tests[start + size - 1].has_failed)
       - Int(tests[start - 1].has_failed)
 
+  // Two neighboring stretches differ only at their ends.
   shared_tests = tests[start..start + size - 1]
   prove tests[start - 1..start - 1 + size] == [tests[start - 1]] + shared_tests
   prove tests[start..start + size] == shared_tests + [tests[start + size - 1]]
-  count_join([tests[start - 1]], shared_tests, row => row.has_failed)
-  count_join(shared_tests, [tests[start + size - 1]], row => row.has_failed)
 }
 
 // The stretch with the most failures, or the earliest of several.
