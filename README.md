@@ -2,7 +2,8 @@
 
 Reads a day's harness continuity results, and mails the line lead a table of the failures by crimp
 tool and cavity, with the failing rows as a CSV sheet. A tool is flagged if one of its cavities
-failed on three consecutive serials. Rows that can't be read get a sheet of their own.
+failed on three consecutive serials. Rows that can't be read get a sheet of their own. With `--watch`,
+it also reports on first tests, so that repairs don't hide a worn tool.
 
 ## Running it
 
@@ -17,6 +18,8 @@ Build it with `stet release -o out/crimp-mailer`, and keep the files in out/ tog
   printed, nothing is sent either, and a draft that you edited goes to standard error.
 - `--edit` opens the draft in `$VISUAL` or `$EDITOR`. Add notes anywhere, on lines of their own.
   Nothing is sent if you add none, or if you change or remove a line of the report.
+- `--watch K/N`, such as `--watch 3/10`, adds the [report on first tests](#watching-first-tests).
+  K and N are digits, with 2 ≤ K ≤ N ≤ 999.
 - `SMTP` is the mail relay, which has to offer TLS. For one on this machine, `--no-tls` does without.
   If the relay needs a login, set `SMTP_LOGIN` to `user:password@HOST`, with the relay's host.
 
@@ -29,11 +32,29 @@ for that. If you stop it meanwhile, it says nothing, and the mail may still arri
 It's UTF-8 CSV, as in [example.csv](example.csv). The first line names the columns `serial`,
 `connector`, `cavity`, `tool` and `result` (PASS or FAIL), in any order. Other columns are passed on
 to the sheet. Rows are in the order of testing, so a serial's last row for a cavity is the one that
-counts.
+counts, except in what `--watch` adds.
 
 An optional `crimped_at` column, with times such as `2027-01-07 06:30:00`, gives the order in which
 each tool crimped its serials. **Without it, that's taken to be the order in which they were first
 tested.** [NOTES.md](NOTES.md) has this and the other choices that the spec left open.
+
+## Watching first tests
+
+A *first test* is the file's first readable row for a serial and cavity, and counts for the tool in
+that row. A failed one is *repaired* if the latest result is PASS, by any tool. `--watch K/N` adds:
+- **A watch list,** of the cavities that failed at least K times in a *stretch*, which is N
+  consecutive first tests of one tool and cavity, or all of them if there are fewer. They go by their
+  own crimp times, or else by the file's order. Each line shows the worst stretch, and then the totals:
+
+      1 cavity to watch, for at least 3 failures in 10 first tests:
+      - T7: J2 cavity 5 failed 9 of 10, from H170 to H188, and 17 of 600 in all
+
+- **A table by tool,** of how many first tests it had, how many failed, how many of those were
+  repaired, and the rate of failure.
+- **A sheet,** first-test-failures.csv, of the failed first tests, each with its latest result.
+- **The number of cavities to watch,** in the subject.
+
+If no row can be read, it adds nothing.
 
 ## What's proved, and what's tested
 
@@ -45,7 +66,7 @@ Proved, for every input on which the program doesn't crash and isn't stopped:
   UTF-8.
 - **Retests.** The failures that count are exactly the failing rows with no later row for the same
   serial and cavity.
-- **The table.** It has a row for each tool and cavity with such failures, with the right count. The
+- **The failure table.** It has a row for each tool and cavity with such failures, with the right count. The
   counts add up to its total, which is the number of those failures.
 - **Flags.** A tool is flagged if and only if one of its cavities has such a failure on three
   consecutive serials of that tool, which are always three different serials. The list of flags names
@@ -54,6 +75,17 @@ Proved, for every input on which the program doesn't crash and isn't stopped:
   file that was named. Its text has that table, those flags and the number of any unreadable rows. Its
   sheets read back as exactly the failures that count and the unreadable rows, apart from the `'` that
   guards a cell. If any result was read, its subject has the numbers of flagged tools and failures.
+- **The watch list.** A cavity is on it, once, if and only if it has a stretch with at least K
+  failures. Its line has the stretch with the most, the earliest on a tie, and the right totals. A
+  later row for the same serial and cavity changes no first test, and so not which cavities are
+  listed, their lines, Tested or Failed.
+- **The table by tool.** Each serial and cavity has one first test. Each tool with any has the right
+  Tested, Failed and Repaired. Tested adds up to the number of first tests, and Failed to the rows of
+  their sheet.
+- **The mail with `--watch`.** If any result was read, its text also has that list and that table, and
+  its subject has the number of cavities to watch. Its last sheet reads back as exactly the failed
+  first tests, in the file's order, with their latest results. The flags, the failure table and the
+  other sheets are the same as without the option.
 - **Notes.** With `--edit`, the mail's text has every line of the report, in order, and the words
   of every line that the engineer added, not counting blank lines or the spaces around a line. The
   check of an edited draft passes if and only if the report's lines are there and a line was added.
@@ -69,14 +101,16 @@ Only tested:
 - Taking the spaces off a cell, and turning a `crimped_at` cell into a time. The proofs take both as
   given.
 - The warning that the last row may have been cut off.
-- Lining up the table, the order of its rows, that a flag shows its cavity's *first* three serials,
-  the reasons and quotes for unreadable rows, and the rest of the wording, including that the text
-  says nothing more.
+- Reading K and N from the command line, and the Rate column.
+- Lining up the tables, the order of their rows and of the watch list, that a flag shows its cavity's
+  *first* three serials, the reasons and quotes for unreadable rows, and the rest of the wording,
+  including the order of the paragraphs, and that the text says nothing more.
 - That each note keeps its place and its own line, and that the editor's instructions aren't sent.
 - That the mail is from the `--from` address, and that its HTML version shows the same as its text.
 - Running the editor, encoding the mail, the talk with the relay, and the choice of exit code 1 or 2.
   So it's only tested that a run with nothing wrong does send its mail.
 
-The built program's mail is compared with a plain model on random days, and on one of 500,000 rows,
-which takes about a second and 500 MB. The tests try TLS and logins only with a simulated relay, and
-the editor with shell scripts in its place.
+The built program's mail is compared with a plain model on random days, with and without `--watch`,
+and without it on one of 500,000 rows, which takes about a second and 500 MB. With `--watch`, a
+million rows take about four seconds and 2 GB, whatever N is. The tests try TLS and logins only with a
+simulated relay, and the editor with shell scripts in its place.
