@@ -112,5 +112,6 @@ Only tested:
 
 The built program's mail is compared with a plain model on random days, with and without `--watch`,
 and without it on one of 500,000 rows, which takes about a second and 500 MB. With `--watch`, a
-million rows take about four seconds and 2 GB, whatever N is. The tests try TLS and logins only with a
-simulated relay, and the editor with shell scripts in its place.
+million rows take about four seconds and 2 GB, whatever N is, or ten seconds and 2.6 GB if they all
+fail, across 500,000 tools. The tests try TLS and logins only with a simulated relay, and the editor
+with shell scripts in its place.
