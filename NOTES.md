@@ -1,7 +1,13 @@
 # Notes
 
 ## Open questions about the spec
-None. The owner settled the earlier nine as they were built, and their answers are rules below.
+1. **Should a mail about one tool list the unreadable rows that seem to be another tool's?** The ticket
+   leaves out "the other tools' rows", and makes the subject's counts the tool's. But an unreadable row
+   may be this tool's, or a retest of its crimp, and rule 4 says that none is dropped. So for now they're
+   all listed, attached and counted in the subject.
+2. **What should `--watch` show for a tool that has only retests,** such as a hand tool for repairs? It
+   has no first test, and so no rate. For now, the table by tool has just its Total row, of zeros, with
+   `-` as the Rate, since 0.00% would read as a good result.
 
 ## Rules that must always hold
 1. When a serial was retested, only its latest result counts. The exceptions are the four things that
@@ -11,15 +17,18 @@ None. The owner settled the earlier nine as they were built, and their answers a
 3. failing-rows.csv lists exactly those rows.
 4. A row that can't be read is listed separately, and never dropped.
 5. A tool is flagged if and only if one of its cavities failed on three consecutive serials, in the
-   order that tool crimped them.
+   order that tool crimped them. With `--tool`, this holds of that tool, and rule 11 of the others.
 6. The lead gets the engineer's notes with the report unchanged, or gets nothing. What `--watch` adds
    to the text is part of the report.
 7. One run sends at most one mail, and says that it was sent only if the relay accepted it.
 8. A cavity is on the watch list if and only if it has a stretch with at least K failures. No later
-   row for the same serial and cavity changes the list, Tested or Failed.
+   row for the same serial and cavity changes the list, Tested or Failed. With `--tool`, this and
+   rule 9 hold of that tool's first tests.
 9. Each first test counts once. Tested adds up to their number, and Failed to the rows of
    first-test-failures.csv, which are exactly the failed first tests.
 10. `--watch` never changes a flag, the failure table or the other sheets.
+11. With `--tool`, no other tool is flagged, watched or counted in a table.
+12. No mail is sent for a `--tool` name that no readable row has.
 
 ## Other rules
 
@@ -87,6 +96,21 @@ None. The owner settled the earlier nine as they were built, and their answers a
   column `latest` after `line`.
 - The subject has the number of cavities to watch, even 0, after the failures and before any
   unreadable rows.
+
+### A mail about one tool
+- `--tool NAME` keeps only that tool's part of the flags, the failure table, the watch list, the table
+  by tool and both sheets of failures. The totals are the tool's, and the line numbers the file's.
+- Retests and first tests are still found in the whole file, so the tool's findings are the same as in
+  the whole day's mail. A failure that another tool's row retested doesn't count, that row decides
+  whether it was repaired, and the tool's retest of another's crimp isn't a first test.
+- The subject and the first line have "for NAME" after the file's name, and their counts are the
+  tool's. The rows read are the readable rows that name it, including any that a retest replaced.
+- Every unreadable row is still listed and counted in the subject, and a last row that may have been
+  cut off still gets its warning, whichever tool they seem to name.
+- NAME is compared exactly as it's typed, with any spaces around it. If no readable row has it, the run
+  exits with 2 and names `--tool`, and no mail is printed, edited or sent. So it does if the option is
+  given twice. A tool with no failures is still mailed.
+- If the tool has no first test, the table by tool has just its Total row, of zeros, with `-` as the Rate.
 
 ### The mail
 - The failure table has the most failures first. Ties go by tool and then connector, character by
