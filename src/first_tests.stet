@@ -1,5 +1,6 @@
 // Finds each serial and cavity's first test, which a repair can't hide.
 import ./results { Cavity, Row }
+import ./scope { rows_of }
 import ./tally { is_retested, standing_failures }
 
 pub data FirstFailure { row: Row, is_repaired: Bool }
@@ -71,9 +72,11 @@ pub fn failures(firsts: [Row], standing: [Row]) -> List<FirstFailure> {
     .map(row => FirstFailure { row, is_repaired: not still_failing.has((row.serial, row.cavity)) })
 }
 
-// These are just the failed first tests, in order, and each is repaired if its last row is a pass.
-pub spec fn are_first_failures(failures: [FirstFailure], rows: [Row]) -> Bool {
-  failures.map(failure => failure.row) == first_rows(rows).filter(row => row.has_failed)
+// These are just the tool's failed first tests, in order, and each is repaired if its last row, by
+// any tool, is a pass.
+pub spec fn are_first_failures(failures: [FirstFailure], rows: [Row], tool: Text?) -> Bool {
+  failures.map(failure => failure.row)
+      == rows_of(first_rows(rows), tool).filter(row => row.has_failed)
     and every failure in failures {
       failure.is_repaired == ends_in_pass(rows, failure.row.serial, failure.row.cavity)
     }

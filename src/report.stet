@@ -28,7 +28,7 @@ pub type Report {
   claim every streak: Streak {
     @streaks.has(streak) == is_streak(streak, crimp_order(@day.rows, streak.tool), @tally.failures)
   }
-  claim if @watch is some(watched) { watched.is_true_of(@day.rows) }
+  claim if @watch is some(watched) { watched.is_true_of(@day.rows, none) }
 
 pub fn Report.new(file_name: Str, take day: Results, threshold: Threshold? = none) -> Report {
   claim result.day == old day

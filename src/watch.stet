@@ -2,6 +2,7 @@
 import unicode
 import ./first_tests { FirstFailure, ToolCounts, are_first_failures, are_tool_counts, first_rows }
 import ./results { Row }
+import ./scope { rows_of }
 import ./tally { standing_failures }
 import ./watch_list { Threshold, Watched, is_watch_list }
 
@@ -17,17 +18,18 @@ pub type Watch {
 }
 
 // The list, Tested and Failed go by the first tests alone.
-pub spec fn Watch.is_true_of(self, rows: [Row]) -> Bool {
-  is_watch_list(@cavities, first_rows(rows), @threshold)
-    and are_first_failures(@failures, rows)
-    and are_tool_counts(@tools, first_rows(rows), @failures)
+pub spec fn Watch.is_true_of(self, rows: [Row], tool: Text?) -> Bool {
+  is_watch_list(@cavities, rows_of(first_rows(rows), tool), @threshold)
+    and are_first_failures(@failures, rows, tool)
+    and are_tool_counts(@tools, rows_of(first_rows(rows), tool), @failures)
 }
 
-pub fn Watch.new(rows: [Row], standing: [Row], threshold: Threshold) -> Watch {
+// `rows` and `standing` are the whole file's, even for one tool.
+pub fn Watch.new(rows: [Row], standing: [Row], threshold: Threshold, tool: Text? = none) -> Watch {
   proved require standing == standing_failures(rows)
-  claim result.is_true_of(rows) and result.threshold == threshold
+  claim result.is_true_of(rows, tool) and result.threshold == threshold
 
-  firsts = first_tests.find(rows)
+  firsts = scope.narrow(first_tests.find(rows), tool)
   failures = first_tests.failures(firsts, standing)
   prove every failure in failures { firsts.has(failure.row) }
   prove every at in 0..failures.size {
@@ -134,7 +136,9 @@ fn table_row(counts: ToolCounts) -> List<Text> {
 }
 
 fn rate(failed: Int, tested: Int) -> Text {
-  hundredths = failed.mul_div(10_000, tested, :half_up) else panic("each row has a first test")
+  if tested == 0 { return "-" }  // This is the total for a tool that has only retests.
+
+  hundredths = failed.mul_div(10_000, tested, :half_up) else panic("a rate is at most 100%")
   "{hundredths / 100}.{(hundredths % 100).zero_pad(2)}%"
 }
 

@@ -44,3 +44,42 @@ test "a rate has two decimals, with halves rounded up" {
   expect rate(1, 20_000) == "0.01%" and rate(1, 20_001) == "0.00%"
   expect rate(201, 20_000) == "1.01%" and rate(19_999, 20_000) == "100.00%"
 }
+
+fn watch_for(tool: Text, rows: [Str]) -> Watch {
+  day = day_of(rows)
+  Watch.new(day.rows, Tally.new(day.rows).failures, Threshold { failures: 2, tests: 2 }, tool)
+}
+
+test "one tool's first tests and repairs are still found in the whole file" {
+  watch = watch_for("T1", [
+    "A,J1,3,T1,FAIL",
+    "B,J1,3,T1,FAIL",
+    "C,J1,3,T10,FAIL",
+    "D,J1,3,T10,FAIL",
+    "A,J1,3,HAND,PASS",
+    "B,J1,3,HAND,FAIL",
+    "C,J1,3,T1,FAIL",
+  ])
+
+  expect watch.list() == """
+    1 cavity to watch, for at least 2 failures in 2 first tests:
+    - T1: J1 cavity 3 failed 2 of 2, from A to B, and 2 of 2 in all
+
+    """
+  expect watch.table_rows()[1..]
+    == [["T1", "2", "2", "1", "100.00%"], ["Total", "2", "2", "1", "100.00%"]]
+  expect watch.sheet([])[1..].map(cells => cells.join(","))
+    == ["2,PASS,A,J1,3,T1,FAIL", "3,FAIL,B,J1,3,T1,FAIL"]
+}
+
+test "a tool that has only retests has no rate" {
+  watch = watch_for("HAND", ["A,J1,3,T1,FAIL", "A,J1,3,HAND,{each("PASS", "FAIL")}"])
+  expect watch.list() == "No cavity to watch.\n" and watch.failures.is_empty()
+  expect watch.tool_table() == """
+    First tests, before any repair. The failing ones are in first-test-failures.csv.
+
+    Tool   Tested  Failed  Repaired  Rate
+    Total       0       0         0     -
+
+    """
+}
