@@ -3,8 +3,8 @@ import printf
 import ./samples { day_of }
 import ./watch_list { Threshold }
 
-fn mail_for(rows: [Str], threshold: Threshold? = none) -> smtp.Mail {
-  report = Report.new("day.csv", day_of(rows), threshold)
+fn mail_for(rows: [Str], threshold: Threshold? = none, tool: Text? = none) -> smtp.Mail {
+  report = Report.new("day.csv", day_of(rows), threshold, tool)
   address = smtp.Address.parse("lead@plant.example") else panic("that's an address")
   compose(report, report.draft(), address, address)
 }
@@ -101,4 +101,34 @@ test "--watch adds nothing if no row could be read" {
   plain = mail_for([row])
   expect watched.subject == plain.subject and watched.text == plain.text
   expect sheets_of(watched) == sheets_of(plain)
+}
+
+test "a mail about one tool has its failures, on the file's own lines, and every unreadable row" {
+  rows: List<Str> = [
+    "S1,J1,4,T10,FAIL",
+    "S1,J1,3,T1,FAIL",
+    "S2,J1,3,t1,FAIL",
+    "S3,J1,3,T1,FAIL",
+    "S3,J1,4,T10,OPEN",
+    "S1,J1,3,HAND,PASS",
+  ]
+
+  mail = mail_for(rows, two_of_three, "T1")
+  expect mail.subject
+    == "Crimp faults in day.csv for T1: 0 tools flagged, 1 failure, 1 cavity to watch, 1 unreadable row"
+  expect mail.text.starts_with("Crimp faults in day.csv for T1: 2 rows read.\n")
+  expect mail.text.ends_with("- Line 6, as the result isn't PASS or FAIL: S3,J1,4,T10,OPEN\n")
+  expect sheets_of(mail) == [
+    ("failing-rows.csv", "{header}5,S3,J1,3,T1,FAIL\r\n"),
+    sheets_of(mail_for(rows))[1],
+    (
+      "first-test-failures.csv",
+      "{first_header}3,PASS,S1,J1,3,T1,FAIL\r\n5,FAIL,S3,J1,3,T1,FAIL\r\n",
+    ),
+  ]
+}
+
+test "whatever a tool is called, the mail about it can be written" (name: Text, is_long: Bool) {
+  line = "S1,J1,3,T{name.repeat(if is_long { 1000 } else { 1 })},FAIL"
+  for row in day_of([line]).rows { mail_for([line], two_of_three, row.tool).validate() }
 }

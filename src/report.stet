@@ -1,7 +1,8 @@
 // Words a day's findings for the line lead.
 import printf
 import unicode
-import ./results { Cavity, Results }
+import ./results { Cavity, Results, Row }
+import ./scope { rows_of }
 import ./streaks { Streak, crimp_order, is_streak }
 import ./substrings
 import ./tally { Tally, standing_failures }
@@ -19,50 +20,70 @@ const table_alignments: List<unicode.Align> = [:left, :left, :left, :right]
 
 pub type Report {
   file_name: Text,
-  pub readonly day: Results,
+  pub readonly day: Results,  // It has every tool's rows, even with `--tool`.
+  pub readonly tool: Text?,   // It's none without `--tool`.
   tally: Tally,
   streaks: List<Streak>,
   pub readonly watch: Watch?,  // It's none without `--watch`, or if no row could be read.
 }
-  claim @tally.failures == standing_failures(@day.rows)
+  claim @tally.failures == rows_of(standing_failures(@day.rows), @tool)
   claim every streak: Streak {
     @streaks.has(streak) == is_streak(streak, crimp_order(@day.rows, streak.tool), @tally.failures)
   }
-  claim if @watch is some(watched) { watched.is_true_of(@day.rows, none) }
+  claim if @watch is some(watched) { watched.is_true_of(@day.rows, @tool) }
 
-pub fn Report.new(file_name: Str, take day: Results, threshold: Threshold? = none) -> Report {
-  claim result.day == old day
+pub fn Report.new(
+  file_name: Str,
+  take day: Results,
+  threshold: Threshold? = none,
+  tool: Text? = none,
+) -> Report {
+  claim result.day == old day and result.tool == tool
   claim result.watch?.threshold == if result.day.rows.is_empty() { none } else { threshold }
 
-  tally = Tally.new(day.rows)
+  whole_day = Tally.new(day.rows)
+  watched: Watch? = if threshold is some(given) and not day.rows.is_empty() {
+    Watch.new(day.rows, whole_day.failures, given, tool)
+  } else {
+    none
+  }
+
+  tally = whole_day.narrow(tool)
   Report {
     file_name: printf.replace_control_chars(file_name),
     streaks: streaks.find(day.rows, tally.failures),
-    watch: if threshold is some(given) and not day.rows.is_empty() {
-      Watch.new(day.rows, tally.failures, given)
-    } else {
-      none
-    },
+    watch: watched,
     tally,
     day,
+    tool,
   }
 }
 
-// The option never changes a flag, the failure table or the other sheets.
-pub proof fn watching_changes_nothing_else(file_name: Str, day: Results, threshold: Threshold) {
-  claim Report.new(file_name, day, threshold).flags() == Report.new(file_name, day).flags()
-  claim Report.new(file_name, day, threshold).summary_table()
-    == Report.new(file_name, day).summary_table()
-  claim Report.new(file_name, day, threshold).failures_sheet()
-    == Report.new(file_name, day).failures_sheet()
-  claim Report.new(file_name, day, threshold).unreadable_sheet()
-    == Report.new(file_name, day).unreadable_sheet()
+// The failures that no later row retests, by any tool, and that the report is about.
+pub spec fn Report.counted_failures(self) -> [Row] { rows_of(standing_failures(@day.rows), @tool) }
+
+// `--watch` never changes a flag, the failure table or the other sheets.
+pub proof fn watching_changes_nothing_else(
+  file_name: Str,
+  day: Results,
+  threshold: Threshold,
+  tool: Text?,
+) {
+  claim Report.new(file_name, day, threshold, tool).flags()
+    == Report.new(file_name, day, none, tool).flags()
+  claim Report.new(file_name, day, threshold, tool).summary_table()
+    == Report.new(file_name, day, none, tool).summary_table()
+  claim Report.new(file_name, day, threshold, tool).failures_sheet()
+    == Report.new(file_name, day, none, tool).failures_sheet()
+  claim Report.new(file_name, day, threshold, tool).unreadable_sheet()
+    == Report.new(file_name, day, none, tool).unreadable_sheet()
 }
 
 fn Report.flagged_tools(self) -> Set<Text> {
   claim every tool: Text {
     result.has(tool) == any streak: Streak {
       streak.tool == tool
+        and (@tool is none or @tool == tool)
         and is_streak(streak, crimp_order(@day.rows, tool), standing_failures(@day.rows))
     }
   }
@@ -74,9 +95,9 @@ pub fn Report.has_unreadable_rows(self) -> Bool { not @day.unreadable.is_empty()
 
 // A header, and then each failing row that counts, after its line number.
 pub fn Report.failures_sheet(self) -> List<List<Text>> {
-  claim result.size == standing_failures(@day.rows).size + 1
+  claim result.size == @counted_failures().size + 1
   claim result[0][1..] == @day.column_names
-  claim every at, row in standing_failures(@day.rows) {
+  claim every at, row in @counted_failures() {
     result[at + 1][0] == "{row.line}" and result[at + 1][1..] == row.cells
   }
 
@@ -94,10 +115,16 @@ pub fn Report.unreadable_sheet(self) -> List<List<Text>> {
   sheet
 }
 
+// The subject and the draft both start with this.
+fn Report.title(self) -> Text {
+  title = "Crimp faults in {@file_name}"
+  if @tool is some(name) { "{title} for {name}" } else { title }
+}
+
 pub fn Report.subject(self) -> Text {
   claim if @day.rows.size > 0 {
     result.contains(
-      ": {@flagged_tools().size.with_noun("tool")} flagged, {standing_failures(@day.rows).size.with_noun("failure")}"
+      ": {@flagged_tools().size.with_noun("tool")} flagged, {@counted_failures().size.with_noun("failure")}"
     )
   }
 
@@ -105,7 +132,7 @@ pub fn Report.subject(self) -> Text {
     result.contains(", {watched.cavities.size.with_noun("cavity", "cavities")} to watch")
   }
 
-  var subject = "Crimp faults in {@file_name}: "
+  var subject = "{@title()}: "
   if @day.rows.is_empty() {
     subject.add("no results were read")
   } else {
@@ -129,10 +156,8 @@ pub fn Report.draft(self) -> Text {
     result.contains(watched.list()) and result.contains(watched.tool_table())
   }
 
-  var paragraphs: List<Text> = [
-    "Crimp faults in {@file_name}: {@day.rows.size.with_noun("row")} read.\n",
-    @flags(),
-  ]
+  rows_read = @day.rows.count(row => scope.includes(@tool, row.tool))
+  var paragraphs: List<Text> = ["{@title()}: {rows_read.with_noun("row")} read.\n", @flags()]
   if @watch is some(watched) { paragraphs.push(watched.list()) }
   paragraphs.push(@summary_table())
   if @watch is some(watched) { paragraphs.push(watched.tool_table()) }
@@ -200,7 +225,7 @@ fn Report.first_streaks(self) -> List<Streak> {
 }
 
 fn Report.summary_table(self) -> Text {
-  claim if standing_failures(@day.rows).size > 0 {
+  claim if @counted_failures().size > 0 {
     result.ends_with(unicode.format_table(@table_rows(), table_alignments))
   } else {
     result == "No failures were counted.\n"

@@ -147,3 +147,17 @@ test "a space that isn't ASCII doesn't make one tool into two, and hide its flag
   report = report_of(["A,J1,3,T1,FAIL", "B,J1,3,{tool},FAIL", "C,J1,3,T1,FAIL"])
   expect report.subject() == "Crimp faults in day.csv: 1 tool flagged, 3 failures"
 }
+
+test "another tool's retest still replaces a failure, in a report on one tool" {
+  result = each("PASS", "FAIL")
+  day = day_of(["A,J1,3,T1,FAIL", "B,J1,3,T1,FAIL", "C,J1,3,T1,FAIL", "B,J1,3,HAND,{result}"])
+  expect Report.new("day.csv", day, tool: "T1").subject()
+    == "Crimp faults in day.csv for T1: 0 tools flagged, 2 failures"
+  expect Report.new("day.csv", day, tool: "HAND").failures_sheet()[1..].map(cells => cells[0])
+    == if result == "FAIL" { ["5"] } else { [] }
+}
+
+test "a report on one tool warns of a cut-off row, though it seems to be another tool's" {
+  day = results.read("serial,connector,cavity,result,tool\nA,J1,3,FAIL,T12\nB,J1,3,FAIL,T1")
+  expect Report.new("day.csv", day, tool: "T12").draft().contains("\nLine 3 has no line ending")
+}

@@ -1,5 +1,6 @@
 // Decides which failing rows count, and groups them by tool and cavity.
 import ./results { Cavity, Row }
+import ./scope { rows_of }
 
 // One line of the summary table.
 pub data Group { tool: Text, cavity: Cavity, failure_count: Int }
@@ -11,6 +12,15 @@ pub fn Tally.new(rows: [Row]) -> Tally {
   claim result.failures == standing_failures(rows)
 
   failures = latest_failures(rows)
+  Tally { groups: group_failures(failures), failures }
+}
+
+pub fn Tally.narrow(take self, tool: Text?) -> Tally {
+  claim result.failures == rows_of(old @failures, tool)
+
+  if tool is none { return self }
+
+  failures = scope.narrow(take @failures, tool)
   Tally { groups: group_failures(failures), failures }
 }
 
