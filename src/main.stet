@@ -23,9 +23,10 @@ claim never uses network except [mail.send, network.io]
 // draft, or else has all of the draft and all that the editor saved.
 claim before mail.send(_, sent, _) {
   any cli.read<Options>(_, _, _, _, _) returned options {
-    any read_report(file, threshold) returned report {
+    any read_report(file, threshold, _) returned report {
       file.path() == options.file.path()
         and threshold == options.watch
+        and report.tool == options.tool
         and options.to is some(to)
         and smtp.Address.parse(to) is some(lead)
         and message.is_only_for(sent, lead)
@@ -66,6 +67,7 @@ data Options {
   sender: Text?,      // your own address
   add_notes: Bool,    // open the draft in $VISUAL or $EDITOR, to add notes
   watch: Threshold?,  // list the cavities that failed K of N consecutive first tests
+  tool: Text?,        // report on this crimp tool alone
   dry_run: Bool,      // print the mail's text, and send nothing
   no_tls: Bool,       // don't use TLS, for a relay on this machine
 }
@@ -75,13 +77,14 @@ Options is cli.Cli {
   to as "--to ADDRESS",
   sender as "--from ADDRESS",
   add_notes as "-e --edit",
-  watch as "--watch K/N"
+  watch as "--watch K/N",
+  tool as "--tool NAME"
 }
 
 // The ways that a run can fail.
 type Failure = bad_input(reason: Text) | not_sent(reason: Text) | maybe_sent
 
-fn read_report(file: cli.File, threshold: Threshold?) -> Report {
+fn read_report(file: cli.File, threshold: Threshold?, tool: Text?) -> Report {
   claim if succeeds {
     any io.read(path, _) returned contents {
       path == file.path() and results.read(contents) == result.day
@@ -97,8 +100,13 @@ fn read_report(file: cli.File, threshold: Threshold?) -> Report {
     fail Failure.bad_input("{file.text()}, line 1: {problem}")
   }
 
+  // A slip in typing mustn't look like a clean day.
+  if tool is some(wanted) and not day.rows.any(row => row.tool == wanted) {
+    fail Failure.bad_input("--tool: no readable row of {file.text()} names \"{wanted}\"")
+  }
+
   (folder_or_name, name) = file.text().cut_last('/')
-  Report.new(name else folder_or_name, day, threshold)
+  Report.new(name else folder_or_name, day, threshold, tool)
 }
 
 fn parse_address(option: Str, given: Text?) -> smtp.Address {
@@ -164,7 +172,7 @@ fn run(options: Options) {
     }
   }
 
-  report = read_report(options.file, options.watch)
+  report = read_report(options.file, options.watch, options.tool)
   if options.dry_run {
     _ = prepare_body(report.draft(), options.add_notes)
     return
