@@ -48,6 +48,15 @@ for part in ["1 cavity to watch", "failed 3 of 3", "First tests", "Repaired", "1
     assert (ended.returncode, mails) == (1, []), ended
     assert "changed or removed: " in ended.stderr and part in ended.stderr, ended
 
+# A draft about one tool is edited in the same way, and a mistyped name opens no editor.
+tool = ["--tool", "T2"]
+ended, [mail] = edit(add_note, *tool)
+assert relay.body(mail) == relay.run("--dry-run", *tool)[0].stdout + with_note.removeprefix(draft)
+ended, mails = edit(add_note + 'sed "s/ for T2:/:/" "$1" > changed && cat changed > "$1"', *tool)
+assert (ended.returncode, mails) == (1, []) and "day.csv for T2: 3 rows" in ended.stderr, ended
+ended, mails = edit("touch opened", "--tool", "t2")
+assert (ended.returncode, mails, ended.stdout) == (2, [], "") and not os.path.exists("opened"), ended
+
 # If the mail's text can't be printed, nothing is sent, and the notes still aren't lost.
 reader, writer = os.pipe()
 os.close(reader)

@@ -11,9 +11,11 @@ with open("day.csv", "w") as file:
         print(f"H{n},J1,3,T1,{'FAIL' if has_failed else 'PASS'}", file=file)
 
 for value, stretch in [
-        ("2/2", "2 of 2, from H999900 to H999901"), ("11/999", "11 of 999, from H998903 to H999901")]:
+        ("2/2", "2 of 2, from H999900 to H999901"),
+        ("11/999", "11 of 999, from H998903 to H999901"),
+        ("2/2 --tool T1", "2 of 2, from H999900 to H999901")]:
     started = time.monotonic()
-    ended, [mail] = relay.run("--no-tls", "--watch", value)
+    ended, [mail] = relay.run("--no-tls", "--watch", *value.split())
     seconds = time.monotonic() - started
     print(f"--watch {value} took {seconds:.1f} s")
     assert seconds < 60

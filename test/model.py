@@ -61,10 +61,19 @@ def first_streaks(rows, failures):
     return streaks
 
 
-def check(*shape):
+def send(only, *options):
+    """Mails the day, about `only` that tool unless it's None."""
+    return relay.run("--no-tls", *options, *(["--tool", only] if only else []))
+
+
+def counted(number, noun):
+    return f"{number:,} {noun}" + "s" * (number != 1)
+
+
+def check(*shape, only=None):
     rows, unreadable = write_day(*shape)
     started = time.monotonic()
-    ended, [mail] = relay.run("--no-tls")
+    ended, [mail] = send(only)
     seconds = time.monotonic() - started
     assert ended.returncode == 0, (shape, ended.stderr)
     body, sheets = relay.body(mail), relay.sheets(mail)
@@ -72,7 +81,8 @@ def check(*shape):
     assert html.unescape(re.sub("<[^>]*>", "", page)).strip() == body.strip(), shape
 
     latest = {(row.serial, row.connector, row.cavity): row for row in rows}
-    failures = sorted(row for row in latest.values() if row.result == "FAIL")
+    all_failures = sorted(row for row in latest.values() if row.result == "FAIL")
+    failures = [row for row in all_failures if only in (None, row.tool)]
     assert [cells[:6] for cells in sheets["failing-rows.csv"][1:]] == [
         [str(row.line), *row[1:6]] for row in failures], shape
     listed = sheets.get("unreadable-rows.csv", [])[1:]
@@ -84,10 +94,17 @@ def check(*shape):
     assert sorted(table) == sorted((*key, f"{count:,}") for key, count in counts.items()), shape
     assert not failures or re.search(rf"^Total +{len(failures):,}$", body, re.M), shape
 
-    flagged = first_streaks(rows, failures)
+    flagged = [streak for streak in first_streaks(rows, all_failures) if only in (None, streak[0])]
     named = re.findall(r"^- (\w+): (\w+) cavity (\d+) failed on (\w+), (\w+) and (\w+)$", body, re.M)
     assert sorted(named) == sorted(flagged), shape
-    assert f": {len({tool for tool, *_ in flagged})} tool" in mail["Subject"], shape
+
+    title = "Crimp faults in day.csv" + (f" for {only}" if only else "")
+    rows_read = sum(only in (None, row.tool) for row in rows)
+    assert body.startswith(f"{title}: {counted(rows_read, 'row')} read.\n"), shape
+    assert mail["Subject"] == (
+        f"{title}: {counted(len({tool for tool, *_ in flagged}), 'tool')} flagged, "
+        + counted(len(failures), "failure")
+        + (f", {counted(len(unreadable), 'unreadable row')}" if unreadable else "")), shape
     return bool(flagged), len(rows) + len(unreadable), seconds
 
 
@@ -118,6 +135,8 @@ def tool_table(firsts, latest):
         return fractions.Fraction(failure_count(tests), len(tests))
 
     def cells(name, tests):
+        if not tests:
+            return [name, "0", "0", "0", "-"]
         repaired = sum(row.result == "FAIL" and latest[row[1:4]] == "PASS" for row in tests)
         hundredths = math.floor(rate(tests) * 10000 + fractions.Fraction(1, 2))
         return [name, f"{len(tests):,}", f"{failure_count(tests):,}", f"{repaired:,}",
@@ -135,12 +154,13 @@ def tool_table(firsts, latest):
         for row in table)
 
 
-def check_watch(k, n, *shape):
+def check_watch(k, n, *shape, only=None):
     """Checks that --watch adds just its four things to the mail, and returns the list's size."""
     rows, _ = write_day(*shape)
-    _, [plain] = relay.run("--no-tls")
-    _, [mail] = relay.run("--no-tls", "--watch", f"{k}/{n}")
-    firsts = sorted({row[1:4]: row for row in reversed(rows)}.values())
+    _, [plain] = send(only)
+    _, [mail] = send(only, "--watch", f"{k}/{n}")
+    all_firsts = sorted({row[1:4]: row for row in reversed(rows)}.values())
+    firsts = [row for row in all_firsts if only in (None, row.tool)]
     latest = {row[1:4]: row.result for row in rows}
 
     lines = watch_list(firsts, k, n)
@@ -175,6 +195,15 @@ sizes = {
     for k, n in [(2, 2), (2, 3), (3, 5), (4, 10), (5, 999)] for seed in range(20)}
 assert sizes >= {0, 1, 2, 3}
 assert check_watch(100, 999, 0, 1500, 22, 2, 0.1, True) > 0
+
+# With eight tools for four cavities, half of them make only stray crimps, some of which are retests.
+were_flagged, sizes = set(), set()
+for seed in range(30):
+    shape = (seed, 12, 4, 8 if seed % 3 == 0 else 3, 0.4, seed % 2 == 0)
+    for tool in sorted({row.tool for row in write_day(*shape)[0]}):
+        were_flagged.add(check(*shape, only=tool)[0])
+        sizes.add(check_watch(2, 3, *shape, only=tool))
+assert were_flagged == {True, False} and sizes >= {0, 1, 2}
 
 _, row_count, seconds = check(0, 4000, 100, 20, 0.1, True)
 print(f"{row_count:,} rows took {seconds:.1f} s")
