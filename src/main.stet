@@ -60,6 +60,19 @@ claim before mail.send(_, sent, _) {
   }
 }
 
+// No mail is sent for a name that no readable row has.
+claim before mail.send(_, _, _) {
+  any cli.read<Options>(_, _, _, _, _) returned options {
+    any read_report(_, _, _) returned report { has_tool(report.day, options.tool) }
+  }
+}
+
+spec fn has_tool(day: results.Results, tool: Text?) -> Bool {
+  if tool is some(name) {
+    any row in day.rows { row.tool == name }
+  }
+}
+
 // Mails the line lead a day's continuity failures, grouped by crimp tool and cavity.
 data Options {
   file: cli.File,     // the tester's CSV file
@@ -94,6 +107,10 @@ fn read_report(file: cli.File, threshold: Threshold?, tool: Text?) -> Report {
   claim if succeeds {
     result.watch?.threshold == if result.day.rows.is_empty() { none } else { threshold }
   }
+
+  // A file that was read is refused only for a name that none of its readable rows has.
+  claim every results.read(_) returned day { succeeds == has_tool(day, tool) }
+  claim if succeeds { result.tool == tool and has_tool(result.day, tool) }
 
   bytes = io.read(file.path()) catch e { fail Failure.bad_input("{e}") }
   day = results.read(bytes) catch problem {

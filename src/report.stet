@@ -31,6 +31,13 @@ pub type Report {
     @streaks.has(streak) == is_streak(streak, crimp_order(@day.rows, streak.tool), @tally.failures)
   }
   claim if @watch is some(watched) { watched.is_true_of(@day.rows, @tool) }
+  // With `--tool`, no other tool is flagged, watched or counted in a table.
+  claim if @tool is some(name) {
+    every streak in @streaks { streak.tool == name }
+      and every group in @tally.groups { group.tool == name }
+      and every row in @tally.failures { row.tool == name }
+      and if @watch is some(watched) { watched.is_only_about(name) }
+  }
 
 pub fn Report.new(
   file_name: Str,
@@ -117,11 +124,14 @@ pub fn Report.unreadable_sheet(self) -> List<List<Text>> {
 
 // The subject and the draft both start with this.
 fn Report.title(self) -> Text {
+  claim if @tool is some(name) { result.ends_with(" for {name}") }
+
   title = "Crimp faults in {@file_name}"
   if @tool is some(name) { "{title} for {name}" } else { title }
 }
 
 pub fn Report.subject(self) -> Text {
+  claim result.starts_with("{@title()}: ")
   claim if @day.rows.size > 0 {
     result.contains(
       ": {@flagged_tools().size.with_noun("tool")} flagged, {@counted_failures().size.with_noun("failure")}"
@@ -150,14 +160,14 @@ pub fn Report.subject(self) -> Text {
 }
 
 pub fn Report.draft(self) -> Text {
+  claim result.starts_with(@first_line())
   claim result.contains(@flags()) and result.contains(@summary_table())
   claim if @day.unreadable.size > 0 { result.contains(@unreadable_list()) }
   claim if @watch is some(watched) {
     result.contains(watched.list()) and result.contains(watched.tool_table())
   }
 
-  rows_read = @day.rows.count(row => scope.includes(@tool, row.tool))
-  var paragraphs: List<Text> = ["{@title()}: {rows_read.with_noun("row")} read.\n", @flags()]
+  var paragraphs: List<Text> = [@first_line(), @flags()]
   if @watch is some(watched) { paragraphs.push(watched.list()) }
   paragraphs.push(@summary_table())
   if @watch is some(watched) { paragraphs.push(watched.tool_table()) }
@@ -174,6 +184,13 @@ pub fn Report.draft(self) -> Text {
   }
 
   paragraphs.join("\n")
+}
+
+fn Report.first_line(self) -> Text {
+  claim result == "{@title()}: {rows_of(@day.rows, @tool).size.with_noun("row")} read.\n"
+
+  rows_read = @day.rows.count(row => @tool is none or @tool == row.tool)
+  "{@title()}: {rows_read.with_noun("row")} read.\n"
 }
 
 // Names each flagged tool, with the first streak of each cavity that flags it.

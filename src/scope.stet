@@ -5,8 +5,6 @@ pub spec fn rows_of(rows: [Row], tool: Text?) -> [Row] {
   if tool is some(name) { rows.filter(row => row.tool == name) } else { rows }
 }
 
-pub fn includes(tool: Text?, name: Text) -> Bool { tool is none or tool == name }
-
 // Find retests and first tests before this, since a cavity's rows can name different tools.
 pub fn narrow(take rows: List<Row>, tool: Text?) -> List<Row> {
   claim result == rows_of(old rows, tool)

@@ -24,10 +24,17 @@ pub spec fn Watch.is_true_of(self, rows: [Row], tool: Text?) -> Bool {
     and are_tool_counts(@tools, rows_of(first_rows(rows), tool), @failures)
 }
 
+pub spec fn Watch.is_only_about(self, tool: Text) -> Bool {
+  every watched in @cavities { watched.tool == tool }
+    and every failure in @failures { failure.row.tool == tool }
+    and every counts in @tools { counts.tool == tool }
+}
+
 // `rows` and `standing` are the whole file's, even for one tool.
 pub fn Watch.new(rows: [Row], standing: [Row], threshold: Threshold, tool: Text? = none) -> Watch {
   proved require standing == standing_failures(rows)
   claim result.is_true_of(rows, tool) and result.threshold == threshold
+  claim if tool is some(name) { result.is_only_about(name) }
 
   firsts = scope.narrow(first_tests.find(rows), tool)
   failures = first_tests.failures(firsts, standing)
