@@ -3,7 +3,8 @@
 Reads a day's harness continuity results, and mails the line lead a table of the failures by crimp
 tool and cavity, with the failing rows as a CSV sheet. A tool is flagged if one of its cavities
 failed on three consecutive serials. Rows that can't be read get a sheet of their own. With `--watch`,
-it also reports on first tests, so that repairs don't hide a worn tool.
+it also reports on first tests, so that repairs don't hide a worn tool. With `--tool`, the mail is
+about one tool.
 
 ## Running it
 
@@ -20,6 +21,7 @@ Build it with `stet release -o out/crimp-mailer`, and keep the files in out/ tog
   Nothing is sent if you add none, or if you change or remove a line of the report.
 - `--watch K/N`, such as `--watch 3/10`, adds the [report on first tests](#watching-first-tests).
   K and N are digits, with 2 ≤ K ≤ N ≤ 999.
+- `--tool NAME`, such as `--tool T7`, makes it a [mail about one tool](#a-mail-about-one-tool).
 - `SMTP` is the mail relay, which has to offer TLS. For one on this machine, `--no-tls` does without.
   If the relay needs a login, set `SMTP_LOGIN` to `user:password@HOST`, with the relay's host.
 
@@ -56,9 +58,25 @@ that row. A failed one is *repaired* if the latest result is PASS, by any tool. 
 
 If no row can be read, it adds nothing.
 
+## A mail about one tool
+
+To ask for a tool to be serviced, add `--tool NAME`. The flags, the failure table, failing-rows.csv and
+all that `--watch` adds then have only that tool's rows. The subject and the first line name it:
+
+    Crimp faults in day.csv for T7: 1 tool flagged, 3 failures
+    Crimp faults in day.csv for T7: 4 rows read.
+
+- Retests and first tests are still found in the whole file, so a failure that another tool repaired
+  doesn't count. The sheets keep the file's own line numbers.
+- Every unreadable row is still listed, and counted in the subject, since it may be this tool's.
+- Names are compared exactly, so `t7` isn't `T7`. If no readable row names the tool, the run exits
+  with 2, and no mail is printed or sent. A tool with no failures is still mailed.
+- With `--watch`, a tool that has only retests gets a Total row of zeros, with `-` as its Rate.
+
 ## What's proved, and what's tested
 
-Proved, for every input on which the program doesn't crash and isn't stopped:
+Proved, for every input on which the program doesn't crash and isn't stopped. With `--tool`, the
+failures, flags and first tests below are those of that tool, as found in the whole file.
 - **Reading.** A file's contents are refused only if no comma, semicolon, tab or bar splits the first
   line into a header with our columns. Each line below it, unless it's blank, becomes either one
   result or one unreadable row, in the file's order. A result has just what its line says. A line is
@@ -86,6 +104,10 @@ Proved, for every input on which the program doesn't crash and isn't stopped:
   its subject has the number of cavities to watch. Its last sheet reads back as exactly the failed
   first tests, in the file's order, with their latest results. The flags, the failure table and the
   other sheets are the same as without the option.
+- **One tool.** With `--tool`, no other tool is flagged, watched, counted in a table or in a sheet of
+  failures. The subject and the report's first line name the tool, and that line has the number of
+  readable rows that name it. The name is refused if and only if no readable row has it, and then no
+  mail is sent.
 - **Notes.** With `--edit`, the mail's text has every line of the report, in order, and the words
   of every line that the engineer added, not counting blank lines or the spaces around a line. The
   check of an edited draft passes if and only if the report's lines are there and a line was added.
@@ -102,6 +124,7 @@ Only tested:
   given.
 - The warning that the last row may have been cut off.
 - Reading K and N from the command line, and the Rate column.
+- That a refused `--tool` prints no mail and opens no editor, and that giving it twice is refused.
 - Lining up the tables, the order of their rows and of the watch list, that a flag shows its cavity's
   *first* three serials, the reasons and quotes for unreadable rows, and the rest of the wording,
   including the order of the paragraphs, and that the text says nothing more.
@@ -110,8 +133,8 @@ Only tested:
 - Running the editor, encoding the mail, the talk with the relay, and the choice of exit code 1 or 2.
   So it's only tested that a run with nothing wrong does send its mail.
 
-The built program's mail is compared with a plain model on random days, with and without `--watch`,
-and without it on one of 500,000 rows, which takes about a second and 500 MB. With `--watch`, a
-million rows take about four seconds and 2 GB, whatever N is, or ten seconds and 2.6 GB if they all
-fail, across 500,000 tools. The tests try TLS and logins only with a simulated relay, and the editor
-with shell scripts in its place.
+The built program's mail is compared with a plain model on random days, with and without `--watch` and
+`--tool`, and with neither on one of 500,000 rows, which takes about a second and 500 MB. With `--watch`,
+a million rows take about four seconds and 2 GB, whatever N is, or ten seconds and 2.6 GB if they all
+fail, across 500,000 tools. `--tool` adds little or nothing to that. The tests try TLS and logins only
+with a simulated relay, and the editor with shell scripts in its place.
