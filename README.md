@@ -75,60 +75,71 @@ all that `--watch` adds then have only that tool's rows. The subject and the fir
 
 ## What's proved, and what's tested
 
-Proved, for every input on which the program doesn't crash and isn't stopped. With `--tool`, the
-failures, flags and first tests below are those of that tool, as found in the whole file.
-- **Reading.** A file's contents are refused only if no comma, semicolon, tab or bar splits the first
-  line into a header with our columns. Each line below it, unless it's blank, becomes either one
-  result or one unreadable row, in the file's order. A result has just what its line says. A line is
-  set aside only if it can't be read, and keeps its whole text, with U+FFFD for any bytes that aren't
-  UTF-8.
+The rules below are proved for every run that doesn't crash and isn't stopped. They share these limits:
+- The findings go by readable rows alone. So an unreadable row can hide a failure or a flag, and an
+  unreadable retest leaves the earlier result standing.
+- They trust the file's order and its crimp times, as [described above](#the-testers-file). If those
+  are wrong, so are the findings.
+- With `--tool`, the findings are worked out from the whole file, and only that tool's are kept.
+
+Proved:
+- **Reading.** A file is read if its first line names our columns once each, separated by commas,
+  semicolons, tabs or bars. Each line below it, unless it's blank, becomes either one result or one
+  unreadable row, in the file's order. A result has just what its line says. A line is set aside only
+  if it can't be read, and keeps its whole text, apart from any bytes that aren't UTF-8.
 - **Retests.** The failures that count are exactly the failing rows with no later row for the same
   serial and cavity.
-- **The failure table.** It has a row for each tool and cavity with such failures, with the right count. The
-  counts add up to its total, which is the number of those failures.
-- **Flags.** A tool is flagged if and only if one of its cavities has such a failure on three
-  consecutive serials of that tool, which are always three different serials. The list of flags names
-  each of those cavities, with three such serials, and no other.
-- **The mail.** What's handed to the mail library is addressed to the lead alone, and reports on the
-  file that was named. Its text has that table, those flags and the number of any unreadable rows. Its
-  sheets read back as exactly the failures that count and the unreadable rows, apart from the `'` that
-  guards a cell. If any result was read, its subject has the numbers of flagged tools and failures.
+- **The failure table.** It has a row for each tool and cavity with failures that count, and the right
+  number of them. The numbers add up to its total, which is the number of failures that count.
+- **Flags.** A tool is flagged if and only if one of its cavities has a failure that counts on three
+  consecutive serials of that tool. Every serial that the tool crimped has one place in its order,
+  from its first crimp, so a serial without that cavity breaks a run. The list of flags names just
+  the cavities with such a run, each with three of its serials.
+- **The mail.** It's addressed to the lead alone, and reports on the file that was named. Its text has
+  that table, those flags and the number of any unreadable rows. Its sheets have exactly the failures
+  that count and the unreadable rows. A cell is unchanged, except that it may gain a `'`. If any
+  result was read, the subject has the numbers of flagged tools and failures.
 - **The watch list.** A cavity is on it, once, if and only if it has a stretch with at least K
   failures. Its line has the stretch with the most, the earliest on a tie, and the right totals. A
-  later row for the same serial and cavity changes no first test, and so not which cavities are
-  listed, their lines, Tested or Failed.
+  retest never changes which cavities are listed, their lines, Tested or Failed.
 - **The table by tool.** Each serial and cavity has one first test. Each tool with any has the right
   Tested, Failed and Repaired. Tested adds up to the number of first tests, and Failed to the rows of
   their sheet.
 - **The mail with `--watch`.** If any result was read, its text also has that list and that table, and
-  its subject has the number of cavities to watch. Its last sheet reads back as exactly the failed
-  first tests, in the file's order, with their latest results. The flags, the failure table and the
-  other sheets are the same as without the option.
-- **One tool.** With `--tool`, no other tool is flagged, watched, counted in a table or in a sheet of
-  failures. The subject and the report's first line name the tool, and that line has the number of
-  readable rows that name it. The name is refused if and only if no readable row has it, and then no
-  mail is sent.
-- **Notes.** With `--edit`, the mail's text has every line of the report, in order, and the words
-  of every line that the engineer added, not counting blank lines or the spaces around a line. The
-  check of an edited draft passes if and only if the report's lines are there and a line was added.
-  Nothing checks what a note says, so one can look like a line of the report. Once the editor has
-  returned the notes, they're written to standard output, or failing that to standard error.
+  its subject has the number of cavities to watch. Its last sheet has exactly the failed first tests,
+  in the file's order, with their latest results. The flags, the failure table and the other sheets
+  are the same as without the option.
+- **One tool.** With `--tool`, no other tool is flagged, watched, counted in a table or listed in a
+  sheet of failures. The subject and the report's first line name the tool, and that line has the
+  number of readable rows that name it. The name is refused if and only if no readable row has it,
+  and then no mail is sent.
+- **Notes.** With `--edit`, the mail's text has every line of the report, in order, and the words of
+  every note. An edited draft is accepted if and only if the report's lines are there and a line was
+  added. Blank lines and the spaces around a line don't count. Once the editor has returned the notes,
+  they're written to standard output, or failing that to standard error. Nothing checks what a note
+  says, so one can look like a line of the report. Save notes as UTF-8, or characters such as µ are
+  lost.
 - **Sending.** A run sends at most one mail, and a dry run sends none. Any other run that gets past
   its options exits with 0 if and only if the relay accepted the mail, and only then says "sent to". If
   it's unknown whether the relay took it, the exit code is 3.
 
-The proofs rely on Stet's libraries, such as for what CSV is and what the relay answered.
+The proofs rely on Stet's libraries, such as for what CSV is and what the relay answered. Those about
+the mail stop where it's handed to the library that sends it.
 
 Only tested:
 - Taking the spaces off a cell, and turning a `crimped_at` cell into a time. The proofs take both as
   given.
-- The warning that the last row may have been cut off.
+- That what's printed is the mail's text, and the exit code of a dry run.
+- The warning that the last row may have been cut off, the subject's count of unreadable rows, and the
+  sentence that says where the order of crimping came from.
 - Reading K and N from the command line, and the Rate column.
 - That a refused `--tool` prints no mail and opens no editor, and that giving it twice is refused.
-- Lining up the tables, the order of their rows and of the watch list, that a flag shows its cavity's
-  *first* three serials, the reasons and quotes for unreadable rows, and the rest of the wording,
-  including the order of the paragraphs, and that the text says nothing more.
+- Lining up the tables, and the order of their rows, of the watch list and of the paragraphs.
+- That a flag shows its cavity's *first* run of three serials.
+- The reasons and quotes for unreadable rows, the rest of the wording, and that the text says nothing
+  more.
 - That each note keeps its place and its own line, and that the editor's instructions aren't sent.
+- That a `'` goes before a cell that a spreadsheet would run as a formula or change to a number.
 - That the mail is from the `--from` address, and that its HTML version shows the same as its text.
 - Running the editor, encoding the mail, the talk with the relay, and the choice of exit code 1 or 2.
   So it's only tested that a run with nothing wrong does send its mail.
