@@ -678,3 +678,70 @@ test "--tool takes just one name" with scenarios {
     expect since.outgoing_calls("MAIL").is_empty()
   })
 }
+
+test "another cavity's batch doesn't hide a flag" with scenarios {
+  file = """
+    serial,connector,cavity,tool,result,crimped_at
+    H1,J1,3,T7,FAIL,2027-01-07 06:00
+    H1,J1,4,T7,PASS,2027-01-07 05:00
+    H2,J1,3,T7,FAIL,2027-01-07 06:01
+    H2,J1,4,T7,PASS,2027-01-07 05:02
+    H3,J1,3,T7,FAIL,2027-01-07 06:02
+    H3,J1,4,T7,PASS,2027-01-07 05:03
+    H4,J1,3,T7,PASS,2027-01-07 06:03
+    H4,J1,4,T7,PASS,2027-01-07 05:01
+
+    """
+
+  text = """
+    Crimp faults in day.csv: 8 rows read.
+
+    1 tool is flagged, for a cavity that failed on three consecutive serials:
+    - T7: J1 cavity 3 failed on H1, H2 and H3
+
+    Only the latest result of a retest counts. The failing rows are in failing-rows.csv.
+
+    Tool   Connector  Cavity  Failures
+    T7     J1         3              3
+    Total                            3
+
+    The order of crimping comes from the file's crimp times.
+
+    """
+
+  expect_dry_run("", file, text)
+}
+
+test "another cavity's batch doesn't flag a good tool" with scenarios {
+  file = """
+    serial,connector,cavity,tool,result,crimped_at
+    H1,J1,3,T7,FAIL,2027-01-07 06:00
+    H1,J1,4,T7,PASS,2027-01-07 05:00
+    H2,J1,3,T7,PASS,2027-01-07 06:01
+    H2,J1,4,T7,PASS,2027-01-07 05:03
+    H3,J1,3,T7,FAIL,2027-01-07 06:02
+    H3,J1,4,T7,PASS,2027-01-07 05:01
+    H4,J1,3,T7,PASS,2027-01-07 06:03
+    H4,J1,4,T7,PASS,2027-01-07 05:04
+    H5,J1,3,T7,FAIL,2027-01-07 06:04
+    H5,J1,4,T7,PASS,2027-01-07 05:02
+
+    """
+
+  text = """
+    Crimp faults in day.csv: 10 rows read.
+
+    No tool is flagged.
+
+    Only the latest result of a retest counts. The failing rows are in failing-rows.csv.
+
+    Tool   Connector  Cavity  Failures
+    T7     J1         3              3
+    Total                            3
+
+    The order of crimping comes from the file's crimp times.
+
+    """
+
+  expect_dry_run("", file, text)
+}
