@@ -3,7 +3,7 @@ import printf
 import unicode
 import ./results { Cavity, Results, Row }
 import ./scope { rows_of }
-import ./streaks { Streak, crimp_order, is_streak }
+import ./streaks { Streak, is_streak }
 import ./substrings
 import ./tally { Tally, standing_failures }
 import ./watch { Watch }
@@ -28,7 +28,7 @@ pub type Report {
 }
   claim @tally.failures == rows_of(standing_failures(@day.rows), @tool)
   claim every streak: Streak {
-    @streaks.has(streak) == is_streak(streak, crimp_order(@day.rows, streak.tool), @tally.failures)
+    @streaks.has(streak) == is_streak(streak, @day.rows, @tally.failures)
   }
   claim if @watch is some(watched) { watched.is_true_of(@day.rows, @tool) }
   // With `--tool`, no other tool is flagged, watched or counted in a table.
@@ -91,7 +91,7 @@ fn Report.flagged_tools(self) -> Set<Text> {
     result.has(tool) == any streak: Streak {
       streak.tool == tool
         and (@tool is none or @tool == tool)
-        and is_streak(streak, crimp_order(@day.rows, tool), standing_failures(@day.rows))
+        and is_streak(streak, @day.rows, standing_failures(@day.rows))
     }
   }
 

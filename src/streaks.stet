@@ -1,4 +1,5 @@
 // Finds the cavities that failed on three consecutive serials of one tool, which flag that tool.
+import ./crimp_order { is_next, sorted_by_crimp_time }
 import ./results { Cavity, Row }
 
 pub data Streak { tool: Text, cavity: Cavity, first: Text, second: Text, third: Text }
@@ -8,9 +9,7 @@ type FailedCavities = Map<(Text, Text), Set<Cavity>>  // by tool and serial
 // `rows` has to include the passes, and the results that a retest replaced, since their serials
 // went through the tool too. `failures` has just the ones that count.
 pub fn find(rows: [Row], failures: [Row]) -> List<Streak> {
-  claim every streak: Streak {
-    result.has(streak) == is_streak(streak, crimp_order(rows, streak.tool), failures)
-  }
+  claim every streak: Streak { result.has(streak) == is_streak(streak, rows, failures) }
 
   // One bad harness can't count twice toward a flag, however often it's retested.
   claim every streak in result {
@@ -22,9 +21,7 @@ pub fn find(rows: [Row], failures: [Row]) -> List<Streak> {
   by_tool = serials_by_tool(sorted_by_crimp_time(rows))
   for tool, serials in by_tool {
     invariant every streak: Streak {
-      streaks.has(streak)
-        == (not _rest.has(streak.tool)
-          and is_streak(streak, crimp_order(rows, streak.tool), failures))
+      streaks.has(streak) == (not _rest.has(streak.tool) and is_streak(streak, rows, failures))
     }
 
     streaks.append(streaks_of(tool, serials, failed))
@@ -33,9 +30,11 @@ pub fn find(rows: [Row], failures: [Row]) -> List<Streak> {
   streaks
 }
 
-// Whether its serials are next to each other in `serials`, and its cavity failed on each of them.
-pub spec fn is_streak(streak: Streak, serials: [Text], failures: [Row]) -> Bool {
-  any at in 0..serials.size - 2 { streak.starts_at(serials, at) }
+// Whether its serials are next to each other in its cavity's order, and the cavity failed on each.
+pub spec fn is_streak(streak: Streak, rows: [Row], failures: [Row]) -> Bool {
+  crimps = sorted_by_crimp_time(rows)
+  is_next(crimps, streak.tool, streak.cavity, streak.first, streak.second)
+    and is_next(crimps, streak.tool, streak.cavity, streak.second, streak.third)
     and failed_on(failures, streak.tool, streak.cavity, streak.first)
     and failed_on(failures, streak.tool, streak.cavity, streak.second)
     and failed_on(failures, streak.tool, streak.cavity, streak.third)
@@ -49,22 +48,6 @@ spec fn failed_on(failures: [Row], tool: Text, cavity: Cavity, serial: Text) -> 
   any row in failures {
     row.tool == tool and row.cavity == cavity and row.serial == serial
   }
-}
-
-// The serials in the order that the tool first crimped them.
-pub spec fn crimp_order(rows: [Row], tool: Text) -> [Text] {
-  serials_crimped(sorted_by_crimp_time(rows), tool)
-}
-
-// The file's order decides between equal times, and so it's kept if there are no times.
-pub fn sorted_by_crimp_time(rows: [Row]) -> List<Row> {
-  claim result.sorted(was_crimped_before) and keeps_ties(result, rows, was_crimped_before)
-
-  rows.sorted_by(row => row.crimped_at else Moment.epoch())
-}
-
-spec fn was_crimped_before(a: Row, b: Row) -> Bool {
-  (a.crimped_at else Moment.epoch()) < (b.crimped_at else Moment.epoch())
 }
 
 // Each serial that the tool crimped, in the order of their first rows.

@@ -1,6 +1,6 @@
 // Finds the cavities that failed too often within a stretch of their first tests.
+import ./crimp_order { sorted_by_crimp_time }
 import ./results { Cavity, Row }
-import ./streaks { sorted_by_crimp_time }
 import ./tally { tie_order }
 
 // The K and N of `--watch K/N`.

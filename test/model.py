@@ -46,15 +46,18 @@ def write_day(seed, serial_count, cavity_count, tool_count, failure_rate, is_tim
 
 def first_streaks(rows, failures):
     """Returns each tool, connector and cavity that's flagged, with its first three serials."""
-    orders = collections.defaultdict(dict)
+    # The time of each tool's earliest crimp on a serial, of any cavity and of each one.
+    any_times, own_times = collections.defaultdict(dict), collections.defaultdict(dict)
     for row in sorted(rows, key=lambda row: row.crimped_at):
-        orders[row.tool].setdefault(row.serial)
+        any_times[row.tool].setdefault(row.serial, row.crimped_at)
+        own_times[row.tool, row.connector, row.cavity].setdefault(row.serial, row.crimped_at)
     failed = collections.defaultdict(set)
     for row in failures:
         failed[row.tool, row.connector, row.cavity].add(row.serial)
     streaks = []
     for key, serials in failed.items():
-        order = list(orders[key[0]])
+        times = any_times[key[0]] | own_times[key]
+        order = sorted(any_times[key[0]], key=times.get)
         at = "".join("F" if serial in serials else "." for serial in order).find("FFF")
         if at >= 0:
             streaks.append((*key, *order[at:at + 3]))
