@@ -17,7 +17,8 @@
 3. failing-rows.csv lists exactly those rows.
 4. A row that can't be read is listed separately, and never dropped.
 5. A tool is flagged if and only if one of its cavities failed on three consecutive serials, in the
-   order that tool crimped them. With `--tool`, this holds of that tool, and rule 11 of the others.
+   order that tool crimped them, which is [that cavity's own](#the-order-of-crimping-and-flags). With
+   `--tool`, this holds of that tool, and rule 11 of the others.
 6. The lead gets the engineer's notes with the report unchanged, or gets nothing. What `--watch` adds
    to the text is part of the report.
 7. One run sends at most one mail, and says that it was sent only if the relay accepted it.
@@ -63,13 +64,16 @@
 - If the file has a `crimped_at` column, its times give the order in which a tool crimped its serials.
   Otherwise it's the order in which they first appear with that tool, which is wrong if harnesses
   overtake each other on the way to the tester. The mail says which was used.
-- Crimp times are trusted as they're written. Those that are equal to the millisecond go by the file's
-  order, and one with no offset is UTC. So the order is wrong, for flags and for the watch list, and
-  with no warning, if only some of a tool's times have an offset, if local times span the hour when
-  clocks go back, or if an unset time is written as `0001-01-01 00:00`.
-- For flags, a serial keeps the place that its first crimp by that tool, of any cavity, gave it. So
-  three harnesses that are reworked one after another, and all fail again, flag nothing if they were
-  first crimped apart.
+- For flags, each cavity has its own order of the tool's serials. A serial goes by the tool's earliest
+  crimp of that cavity on it, or by its earliest of any cavity if it crimped only others. Between equal
+  times, the serial with the tool's earliest crimp of any cavity comes first, and then the file's order
+  of those crimps decides.
+- A rework doesn't move a serial. So three harnesses that are reworked one after another, and all fail
+  again, flag nothing if they were first crimped apart.
+- Crimp times are trusted as they're written, to the millisecond, and one with no offset is UTC. So the
+  order is wrong, for flags and for the watch list, and with no warning, if only some of a tool's times
+  have an offset, if local times span the hour when clocks go back, or if an unset time is written as
+  `0001-01-01 00:00`.
 - A serial that lacks a cavity breaks that cavity's run of failures, if the tool crimped any other
   cavity of it. On a line that alternates two kinds of harness, a cavity that only one of them has is
   then never flagged, though it's in the failure table and can be on the watch list.
@@ -115,7 +119,9 @@
 ### The mail
 - The failure table has the most failures first. Ties go by tool and then connector, character by
   character, so T10 is before T9, and then by position, where 9 is before 10.
-- Each cavity that flags a tool is shown with its first three consecutive serials.
+- Each cavity that flags a tool is shown with its first three consecutive serials. The lines go by
+  the tool's earliest crimp, then by its earliest crimp on the line's first serial, and then by where
+  that serial's failure is in the file.
 - A day with no failures is still mailed. If no row could be read, the subject says so.
 - In the sheets, a `'` goes before a cell that a spreadsheet would run as a formula or change to a
   number. A code such as MAR12 gets none, so Excel may show it as a date.

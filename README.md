@@ -37,8 +37,9 @@ to the sheet. Rows are in the order of testing, so a serial's last row for a cav
 counts, except in what `--watch` adds.
 
 An optional `crimped_at` column, with times such as `2027-01-07 06:30:00`, gives the order in which
-each tool crimped its serials. **Without it, that's taken to be the order in which they were first
-tested.** [NOTES.md](NOTES.md) has this and the other choices that the spec left open.
+each tool crimped its serials. Each cavity goes by its own times, so crimping in batches is fine.
+**Without that column, the order is taken to be the one in which the serials were first tested.**
+[NOTES.md](NOTES.md) has this and the other choices that the spec left open.
 
 ## Watching first tests
 

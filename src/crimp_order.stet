@@ -39,3 +39,93 @@ pub spec fn is_next(crimps: [Row], tool: Text, cavity: Cavity, serial: Text, nex
     }
   }
 }
+
+type FirstCrimps = Map<(Text, Text), Int>  // by tool and serial
+
+// A list of all the tool's serials for each cavity would take too long to make. So a cavity has
+// just the serials that it was crimped on, and the others are looked up in the tool's list.
+pub type CrimpOrder {
+  pub readonly crimps: List<Row>,
+  first_crimps: FirstCrimps,
+  by_tool: Map<Text, List<Place>>,
+  by_cavity: Map<(Text, Cavity), Map<Text, Place>>,
+}
+
+pub fn CrimpOrder.new(rows: [Row]) -> CrimpOrder {
+  crimps = sorted_by_crimp_time(rows)
+  first_crimps = find_first_crimps(crimps)
+  CrimpOrder {
+    by_tool: places_by_tool(crimps, first_crimps),
+    by_cavity: places_by_cavity(crimps, first_crimps),
+    first_crimps,
+    crimps,
+  }
+}
+
+// Maps each of `serials` to the next in the cavity's order, if that's one of them too. The map is
+// in that order.
+pub fn CrimpOrder.links(
+  self,
+  tool: Text,
+  cavity: Cavity,
+  serials: Map<Text, Int>,
+) -> Map<Text, Text> {
+  own = @by_cavity[(tool, cavity)]
+  places = own.values().sorted_by(place => (place.time, place.first_crimp))
+  var links = Map<Text, Text>()
+  for at in 1..places.size {
+    from = places[at - 1]
+    to = places[at]
+    if serials.has(from.serial)
+        and serials.has(to.serial)
+        and between(@by_tool[tool], from, to).all(place => own.has(place.serial)) {
+      links[from.serial] = to.serial
+    }
+  }
+
+  links
+}
+
+// The tool that started first comes first, and then the serial that it started on first.
+pub fn CrimpOrder.rank(self, tool: Text, serial: Text) -> (Int, Int) {
+  (@by_tool[tool][0].first_crimp, @first_crimps[(tool, serial)])
+}
+
+fn between(places: [Place], from: Place, to: Place) -> [Place] {
+  later = places[places.partition_point(place => not from.is_before(place))..]
+  later[..later.partition_point(place => place.is_before(to))]
+}
+
+fn find_first_crimps(crimps: [Row]) -> FirstCrimps {
+  var firsts = Map<(Text, Text), Int>()
+  for at, row in crimps { _ = firsts.get_or_insert((row.tool, row.serial), at) }
+  firsts
+}
+
+fn places_by_tool(crimps: [Row], first_crimps: FirstCrimps) -> Map<Text, List<Place>> {
+  var by_tool = Map<Text, List<Place>>()
+  for at, row in crimps {
+    if first_crimps[(row.tool, row.serial)] != at { continue }
+    by_tool.get_or_insert(row.tool, []).push(place_at(row, at))
+  }
+
+  by_tool
+}
+
+fn places_by_cavity(
+  crimps: [Row],
+  first_crimps: FirstCrimps,
+) -> Map<(Text, Cavity), Map<Text, Place>> {
+  var by_cavity = Map<(Text, Cavity), Map<Text, Place>>()
+  for row in crimps {
+    edit own = by_cavity.get_or_insert((row.tool, row.cavity), Map())
+    if own.has(row.serial) { continue }
+    own[row.serial] = place_at(row, first_crimps[(row.tool, row.serial)])
+  }
+
+  by_cavity
+}
+
+fn place_at(row: Row, first_crimp: Int) -> Place {
+  Place { serial: row.serial, time: row.crimped_at else Moment.epoch(), first_crimp }
+}

@@ -1,13 +1,15 @@
 // Finds the cavities that failed on three consecutive serials of one tool, which flag that tool.
-import ./crimp_order { is_next, sorted_by_crimp_time }
+import ./crimp_order { CrimpOrder, is_next, sorted_by_crimp_time }
 import ./results { Cavity, Row }
 
 pub data Streak { tool: Text, cavity: Cavity, first: Text, second: Text, third: Text }
 
-type FailedCavities = Map<(Text, Text), Set<Cavity>>  // by tool and serial
+// By tool and cavity, each serial that it failed on, with that failure's line.
+type FailedSerials = Map<(Text, Cavity), Map<Text, Int>>
 
 // `rows` has to include the passes, and the results that a retest replaced, since their serials
-// went through the tool too. `failures` has just the ones that count.
+// went through the tool too. `failures` has just the ones that count. A cavity's streaks come
+// together, in its own order.
 pub fn find(rows: [Row], failures: [Row]) -> List<Streak> {
   claim every streak: Streak { result.has(streak) == is_streak(streak, rows, failures) }
 
@@ -16,17 +18,17 @@ pub fn find(rows: [Row], failures: [Row]) -> List<Streak> {
     streak.first != streak.second and streak.second != streak.third and streak.first != streak.third
   }
 
-  failed = failed_cavities(failures)
-  var streaks = List<Streak>()
-  by_tool = serials_by_tool(sorted_by_crimp_time(rows))
-  for tool, serials in by_tool {
-    invariant every streak: Streak {
-      streaks.has(streak) == (not _rest.has(streak.tool) and is_streak(streak, rows, failures))
-    }
-
-    streaks.append(streaks_of(tool, serials, failed))
+  order = CrimpOrder.new(rows)
+  failed = failed_serials(failures)
+  var streaks = List<Streak>(), ranks = Map<(Text, Cavity), ((Int, Int), Int)>()
+  for (tool, cavity), lines in failed {
+    found = streaks_of(tool, cavity, order.links(tool, cavity, lines))
+    Streak { first, .. } = found.first() else continue
+    ranks[(tool, cavity)] = (order.rank(tool, first), lines[first])
+    streaks.append(found)
   }
 
+  streaks.sort_by(streak => ranks[(streak.tool, streak.cavity)])
   streaks
 }
 
@@ -40,102 +42,40 @@ pub spec fn is_streak(streak: Streak, rows: [Row], failures: [Row]) -> Bool {
     and failed_on(failures, streak.tool, streak.cavity, streak.third)
 }
 
-spec fn Streak.starts_at(self, serials: [Text], at: Int) -> Bool {
-  serials.get(at) == @first and serials.get(at + 1) == @second and serials.get(at + 2) == @third
-}
-
 spec fn failed_on(failures: [Row], tool: Text, cavity: Cavity, serial: Text) -> Bool {
   any row in failures {
     row.tool == tool and row.cavity == cavity and row.serial == serial
   }
 }
 
-// Each serial that the tool crimped, in the order of their first rows.
-spec fn serials_crimped(rows: [Row], tool: Text) -> [Text] {
-  claim every i in 0..result.size, j in 0..i { result[i] != result[j] }
-
-  last = rows.last() else return []
-  before = serials_crimped(rows[..rows.size - 1], tool)
-  if last.tool == tool and not before.has(last.serial) { before + [last.serial] } else { before }
-}
-
-fn serials_by_tool(rows: [Row]) -> Map<Text, List<Text>> {
-  claim every tool: Text { (result.get(tool) else []) == serials_crimped(rows, tool) }
-
-  var by_tool = Map<Text, List<Text>>(), seen = Set<(Text, Text)>()
-  for at, row in rows {
-    invariant every tool: Text {
-      (by_tool.get(tool) else []) == serials_crimped(rows[..at], tool)
-    }
-
-    invariant every tool: Text, serial: Text {
-      seen.has((tool, serial)) == (by_tool.get(tool) else []).has(serial)
-    }
-
-    if seen.has((row.tool, row.serial)) { continue }
-    seen.add((row.tool, row.serial))
-    by_tool.get_or_insert(row.tool, []).push(row.serial)
-  }
-
-  by_tool
-}
-
-fn failed_cavities(failures: [Row]) -> FailedCavities {
+fn failed_serials(failures: [Row]) -> FailedSerials {
   claim every tool: Text, cavity: Cavity, serial: Text {
-    is_listed(result, tool, cavity, serial) == failed_on(failures, tool, cavity, serial)
+    (result.get((tool, cavity)) is some(lines) and lines.has(serial))
+      == failed_on(failures, tool, cavity, serial)
   }
 
-  var failed = Map<(Text, Text), Set<Cavity>>()
+  var failed = Map<(Text, Cavity), Map<Text, Int>>()
   for row in failures {
-    failed.get_or_insert((row.tool, row.serial), Set()).add(row.cavity)
+    failed.get_or_insert((row.tool, row.cavity), Map())[row.serial] = row.line
   }
 
   failed
 }
 
-spec fn is_listed(failed: FailedCavities, tool: Text, cavity: Cavity, serial: Text) -> Bool {
-  failed.get((tool, serial)) is some(cavities) and cavities.has(cavity)
-}
-
-spec fn Streak.is_listed_in(self, failed: FailedCavities) -> Bool {
-  is_listed(failed, @tool, @cavity, @first)
-    and is_listed(failed, @tool, @cavity, @second)
-    and is_listed(failed, @tool, @cavity, @third)
-}
-
-fn streaks_of(tool: Text, serials: [Text], failed: FailedCavities) -> List<Streak> {
+fn streaks_of(tool: Text, cavity: Cavity, links: Map<Text, Text>) -> List<Streak> {
   claim every streak: Streak {
     result.has(streak)
       == (streak.tool == tool
-        and streak.is_listed_in(failed)
-        and any at in 0..serials.size - 2 { streak.starts_at(serials, at) })
+        and streak.cavity == cavity
+        and links.get(streak.first) == streak.second
+        and links.get(streak.second) == streak.third)
   }
 
   var streaks = List<Streak>()
-  for at in 0..serials.size - 2 {
-    streaks.append(streaks_on(tool, serials[at], serials[at + 1], serials[at + 2], failed))
+  for first, second in links {
+    third = links.get(second) else continue
+    streaks.push(Streak { tool, cavity, first, second, third })
   }
 
   streaks
-}
-
-fn streaks_on(
-  tool: Text,
-  first: Text,
-  second: Text,
-  third: Text,
-  failed: FailedCavities,
-) -> List<Streak> {
-  claim every streak: Streak {
-    result.has(streak)
-      == (streak == Streak { tool, cavity: streak.cavity, first, second, third }
-        and streak.is_listed_in(failed))
-  }
-
-  on_first = failed.get((tool, first)) else return []
-  on_second = failed.get((tool, second)) else return []
-  on_third = failed.get((tool, third)) else return []
-  on_first
-    .filter(cavity => on_second.has(cavity) and on_third.has(cavity))
-    .map(cavity => Streak { tool, cavity, first, second, third })
 }

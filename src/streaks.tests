@@ -71,3 +71,70 @@ test "a crimp time with no minutes is listed, and doesn't move its serial to the
   ])
   expect day.unreadable.map(row => row.line) == [5]
 }
+
+test "a serial without the cavity goes by the tool's earliest crimp on it" {
+  (time, expected) = each(("05:30", "T1 J1-3 A B C"), ("06:15", ""), ("06:30", "T1 J1-3 A B C"))
+  day = timed_day_of([
+    "A,J1,4,T1,PASS,2027-01-07 05:00",
+    "C,J1,4,T1,PASS,2027-01-07 05:40",
+    "A,J1,3,T1,FAIL,2027-01-07 06:00",
+    "B,J1,3,T1,FAIL,2027-01-07 06:10",
+    "C,J1,3,T1,FAIL,2027-01-07 06:20",
+    "X,J1,3,T2,PASS,2027-01-07 06:05",
+    "X,J2,1,T1,PASS,2027-01-07 07:00",
+    "X,J2,2,T1,PASS,2027-01-07 {time}",
+  ])
+  expect streaks_in(day).join(", ") == expected
+}
+
+test "a serial goes by its cavity's earliest crimp, wherever that is in the file" {
+  day = timed_day_of([
+    "A,J1,3,T1,FAIL,2027-01-07 06:00",
+    "B,J1,3,T1,FAIL,2027-01-07 {each("06:10", "09:00")}",
+    "C,J1,3,T1,FAIL,2027-01-07 06:20",
+    "B,J1,3,T1,FAIL,2027-01-07 06:15",
+    "B,J1,3,T1,FAIL,2027-01-07 09:30",
+  ])
+  expect streaks_in(day) == ["T1 J1-3 A B C"]
+}
+
+test "between equal times, the serial that the tool started on first comes first" {
+  day = timed_day_of([
+    "A,J1,3,T1,FAIL,2027-01-07 06:00",
+    "X,J1,3,T1,PASS,2027-01-07 06:00",
+    "B,J1,3,T1,FAIL,2027-01-07 06:00",
+    "C,J1,3,T1,FAIL,2027-01-07 06:00",
+    "X,J1,4,T1,PASS,2027-01-07 05:00",
+    "C,J1,4,T1,PASS,2027-01-07 05:01",
+  ])
+  expect streaks_in(day) == ["T1 J1-3 C A B"]
+}
+
+test "without times, every cavity goes by the serials' first rows" {
+  day = day_of([
+    "X,J1,4,T1,PASS", "A,J1,3,T1,FAIL", "X,J1,3,T1,PASS", "B,J1,3,T1,FAIL", "C,J1,3,T1,FAIL",
+  ])
+  expect streaks_in(day) == ["T1 J1-3 A B C"]
+}
+
+test "a cavity's earliest streak comes first, whatever order the other cavities had" {
+  day = timed_day_of([
+    "B,J1,4,T1,PASS,2027-01-07 05:00",
+    "D,J1,3,T1,FAIL,2027-01-07 06:30",
+    "C,J1,3,T1,FAIL,2027-01-07 06:20",
+    "B,J1,3,T1,FAIL,2027-01-07 06:10",
+    "A,J1,3,T1,FAIL,2027-01-07 06:00",
+  ])
+  expect streaks_in(day) == ["T1 J1-3 A B C", "T1 J1-3 B C D"]
+}
+
+test "cavities go by tool, then by their first serial, and then by the file's order" {
+  var rows: List<Text> = ["A,J1,1,T2,PASS", "A,J1,2,T1,FAIL"]
+  for serial in ["B", "C", "D"] {
+    for cavity in ["4,T1", "3,T1", "2,T1", "1,T2"] { rows.push("{serial},J1,{cavity},FAIL") }
+  }
+
+  rows.push("A,J1,2,T1,FAIL")
+  expect streaks_in(day_of(rows.map(row => row[..])))
+    == ["T2 J1-1 B C D", "T1 J1-2 A B C", "T1 J1-2 B C D", "T1 J1-4 B C D", "T1 J1-3 B C D"]
+}
