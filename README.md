@@ -93,9 +93,9 @@ Proved:
 - **The failure table.** It has a row for each tool and cavity with failures that count, and the right
   number of them. The numbers add up to its total, which is the number of failures that count.
 - **Flags.** A tool is flagged if and only if one of its cavities has a failure that counts on three
-  consecutive serials of that tool. Every serial that the tool crimped has one place in its order,
-  from its first crimp, so a serial without that cavity breaks a run. The list of flags names just
-  the cavities with such a run, each with three of its serials.
+  consecutive serials of that tool. For each cavity, a serial goes by the tool's earliest crimp of that
+  cavity on it. One without that cavity goes by the tool's earliest crimp on it, and breaks a run. The
+  list of flags names just the cavities with such a run, each with three of its serials.
 - **The mail.** It's addressed to the lead alone, and reports on the file that was named. Its text has
   that table, those flags and the number of any unreadable rows. Its sheets have exactly the failures
   that count and the unreadable rows. A cell is unchanged, except that it may gain a `'`. If any
@@ -135,7 +135,8 @@ Only tested:
   sentence that says where the order of crimping came from.
 - Reading K and N from the command line, and the Rate column.
 - That a refused `--tool` prints no mail and opens no editor, and that giving it twice is refused.
-- Lining up the tables, and the order of their rows, of the watch list and of the paragraphs.
+- Lining up the tables, and the order of their rows, of the flags, of the watch list and of the
+  paragraphs.
 - That a flag shows its cavity's *first* run of three serials.
 - The reasons and quotes for unreadable rows, the rest of the wording, and that the text says nothing
   more.

@@ -11,6 +11,7 @@ type FailedSerials = Map<(Text, Cavity), Map<Text, Int>>
 // went through the tool too. `failures` has just the ones that count. A cavity's streaks come
 // together, in its own order.
 pub fn find(rows: [Row], failures: [Row]) -> List<Streak> {
+  proved require every row in failures { rows.has(row) }
   claim every streak: Streak { result.has(streak) == is_streak(streak, rows, failures) }
 
   // One bad harness can't count twice toward a flag, however often it's retested.
@@ -22,6 +23,13 @@ pub fn find(rows: [Row], failures: [Row]) -> List<Streak> {
   failed = failed_serials(failures)
   var streaks = List<Streak>(), ranks = Map<(Text, Cavity), ((Int, Int), Int)>()
   for (tool, cavity), lines in failed {
+    invariant every streak: Streak {
+      streaks.has(streak)
+        == (not _rest.has((streak.tool, streak.cavity)) and is_streak(streak, rows, failures))
+    }
+
+    invariant every streak in streaks { ranks.has((streak.tool, streak.cavity)) }
+
     found = streaks_of(tool, cavity, order.links(tool, cavity, lines))
     Streak { first, .. } = found.first() else continue
     ranks[(tool, cavity)] = (order.rank(tool, first), lines[first])
@@ -54,6 +62,8 @@ fn failed_serials(failures: [Row]) -> FailedSerials {
       == failed_on(failures, tool, cavity, serial)
   }
 
+  claim every _, lines in result { lines.size > 0 }
+
   var failed = Map<(Text, Cavity), Map<Text, Int>>()
   for row in failures {
     failed.get_or_insert((row.tool, row.cavity), Map())[row.serial] = row.line
@@ -73,6 +83,15 @@ fn streaks_of(tool: Text, cavity: Cavity, links: Map<Text, Text>) -> List<Streak
 
   var streaks = List<Streak>()
   for first, second in links {
+    invariant every streak: Streak {
+      streaks.has(streak)
+        == (not _rest.has(streak.first)
+          and streak.tool == tool
+          and streak.cavity == cavity
+          and links.get(streak.first) == streak.second
+          and links.get(streak.second) == streak.third)
+    }
+
     third = links.get(second) else continue
     streaks.push(Streak { tool, cavity, first, second, third })
   }
