@@ -745,3 +745,103 @@ test "another cavity's batch doesn't flag a good tool" with scenarios {
 
   expect_dry_run("", file, text)
 }
+
+test "serials that only look like retests don't pass for a clean day" with scenarios {
+  file = """
+    serial,connector,cavity,tool,result
+    2.70107E+11,J1,3,T7,FAIL
+    2.70107E+11,J1,3,T7,FAIL
+    2.70107E+11,J1,3,T7,FAIL
+    2.70107E+11,J1,3,T7,PASS
+
+    """
+
+  text = """
+    Crimp faults in day.csv: 4 rows read.
+
+    No tool is flagged.
+
+    No failures were counted.
+
+    3 failing rows aren't counted, as a later row has the same serial and cavity.
+
+    The order of crimping was taken to be the order in which the serials were first tested.
+
+    """
+
+  expect_dry_run("", file, text)
+}
+
+test "failures that another tool recrimped don't pass for a clean day" with scenarios {
+  file = """
+    serial,connector,cavity,tool,result
+    H1,J1,3,T7,FAIL
+    H2,J1,3,T7,FAIL
+    H3,J1,3,T7,FAIL
+    H3,J2,1,T9,FAIL
+    H1,J1,3,HAND,FAIL
+    H2,J1,3,HAND,FAIL
+    H3,J1,3,HAND,FAIL
+    H3,J2,1,T7,PASS
+
+    """
+
+  text = """
+    Crimp faults in day.csv for T7: 4 rows read.
+
+    No tool is flagged.
+
+    No failures were counted.
+
+    3 failing rows aren't counted, as a later row has the same serial and cavity.
+
+    The order of crimping was taken to be the order in which the serials were first tested.
+
+    """
+
+  expect_dry_run("--tool T7", file, text)
+}
+
+test "a retest keeps its serial's place, and its earlier failure isn't counted" with scenarios {
+  file = """
+    serial,connector,cavity,tool,result,crimped_at
+    H1,J1,3,T7,FAIL,2027-01-07 06:00
+    H1,J1,4,T7,PASS,2027-01-07 05:00
+    H1,J2,1,T8,FAIL,2027-01-07 06:00
+    H1,J2,2,T8,PASS,2027-01-07 05:00
+    H2,J1,3,T7,FAIL,2027-01-07 06:02
+    H2,J1,4,T7,PASS,2027-01-07 05:02
+    H2,J2,1,T8,FAIL,2027-01-07 06:02
+    H2,J2,2,T8,PASS,2027-01-07 05:02
+    H3,J1,3,T7,FAIL,2027-01-07 06:04
+    H3,J1,4,T7,PASS,2027-01-07 05:04
+    H3,J2,1,T8,FAIL,2027-01-07 06:04
+    H3,J2,2,T8,PASS,2027-01-07 05:04
+    H9,K1,1,T7,PASS,2027-01-07 06:03
+    H9,K1,2,T8,PASS,2027-01-07 05:03
+    H4,J2,1,T8,PASS,2027-01-07 06:06
+    H2,J2,1,T8,FAIL,2027-01-07 09:00
+
+    """
+
+  text = """
+    Crimp faults in day.csv: 16 rows read.
+
+    1 tool is flagged, for a cavity that failed on three consecutive serials:
+    - T8: J2 cavity 1 failed on H1, H2 and H3
+
+    Only the latest result of a retest counts. The failing rows are in failing-rows.csv.
+
+    Tool   Connector  Cavity  Failures
+    T7     J1         3              3
+    T8     J2         1              3
+    Total                            6
+
+    1 failing row isn't counted, as a later row has the same serial and cavity.
+
+    The order of crimping comes from the file's crimp times.
+
+    """
+
+  expect_dry_run("", file, text)
+}
