@@ -5,7 +5,7 @@ import ./results { Cavity, Results, Row }
 import ./scope { rows_of }
 import ./streaks { Streak, is_streak }
 import ./substrings
-import ./tally { Tally, standing_failures }
+import ./tally { Tally, replaced_failures, standing_failures }
 import ./watch { Watch }
 import ./watch_list { Threshold }
 
@@ -68,6 +68,10 @@ pub fn Report.new(
 
 // The failures that no later row retests, by any tool, and that the report is about.
 pub spec fn Report.counted_failures(self) -> [Row] { rows_of(standing_failures(@day.rows), @tool) }
+
+pub spec fn Report.uncounted_failures(self) -> [Row] {
+  rows_of(replaced_failures(@day.rows), @tool)
+}
 
 // `--watch` never changes a flag, the failure table or the other sheets.
 pub proof fn watching_changes_nothing_else(
@@ -162,6 +166,10 @@ pub fn Report.subject(self) -> Text {
 pub fn Report.draft(self) -> Text {
   claim result.starts_with(@first_line())
   claim result.contains(@flags()) and result.contains(@summary_table())
+  claim if @uncounted_failures().size > 0 {
+    result.contains(uncounted_line(@uncounted_failures().size))
+  }
+
   claim if @day.unreadable.size > 0 { result.contains(@unreadable_list()) }
   claim if @watch is some(watched) {
     result.contains(watched.list()) and result.contains(watched.tool_table())
@@ -281,6 +289,12 @@ fn Report.table_rows(self) -> List<List<Text>> {
 
   rows.push(["Total", "", "", @tally.failures.size.with_commas()])
   rows
+}
+
+spec fn uncounted_line(count: Int) -> [u8] {
+  decimal_with_commas(count)
+    + (if count == 1 { " failing row isn't" } else { " failing rows aren't" })
+    + " counted, as a later row has the same serial and cavity.\n"
 }
 
 table order_note(has_crimp_times: Bool) -> Str {

@@ -44,6 +44,35 @@ pub spec fn standing_failures(rows: [Row]) -> [Row] {
     .map(at => rows[at])
 }
 
+// The failing rows that a later row retests, whatever its result or tool.
+pub spec fn replaced_failures(rows: [Row]) -> [Row] {
+  range_list(0, rows.size)
+    .filter(at => rows[at].has_failed and is_retested(rows, at))
+    .map(at => rows[at])
+}
+
+// No failing row is left out of both lists, and none is in both.
+pub proof fn failures_add_up(rows: [Row], tool: Text?) {
+  claim rows_of(standing_failures(rows), tool).size + rows_of(replaced_failures(rows), tool).size
+    == rows_of(rows, tool).count(row => row.has_failed)
+
+  failures_add_up_to(rows, tool, rows.size)
+}
+
+proof fn failures_add_up_to(rows: [Row], tool: Text?, end: Int) {
+  require 0 <= end <= rows.size
+
+  spec standing = range_list(0, end).filter(at => rows[at].has_failed and not is_retested(rows, at))
+  spec replaced = range_list(0, end).filter(at => rows[at].has_failed and is_retested(rows, at))
+  claim rows_of(standing.map(at => rows[at]), tool).size
+      + rows_of(replaced.map(at => rows[at]), tool).size
+    == rows_of(rows[..end], tool).count(row => row.has_failed)
+
+  decreases end
+
+  if end > 0 { failures_add_up_to(rows, tool, end - 1) }
+}
+
 pub spec fn is_retested(rows: [Row], at: Int) -> Bool {
   any later in at + 1..rows.size {
     rows[later].serial == rows[at].serial and rows[later].cavity == rows[at].cavity
