@@ -30,6 +30,8 @@
 10. `--watch` never changes a flag, the failure table or the other sheets.
 11. With `--tool`, no other tool is flagged, watched or counted in a table.
 12. No mail is sent for a `--tool` name that no readable row has.
+13. The failures counted and those said not to be counted add up to the readable failing rows, or with
+    `--tool` to that tool's.
 
 ## Other rules
 
@@ -59,6 +61,10 @@
   failure that nobody looked at again.
 - A retest replaces the earlier result even if another tool made the new crimp. A failure counts
   against the tool in its own row.
+- Right after the failure table, or "No failures were counted.", a paragraph gives the number of
+  readable FAIL rows that a later readable row replaced, whatever that row's result or tool. With
+  `--tool`, it's of the replaced rows that name that tool. With none, it's left out. It's a line of the
+  report, and isn't in the subject.
 
 ### The order of crimping, and flags
 - If the file has a `crimped_at` column, its times give the order in which a tool crimped its serials.

@@ -34,7 +34,10 @@ for that. If you stop it meanwhile, it says nothing, and the mail may still arri
 It's UTF-8 CSV, as in [example.csv](example.csv). The first line names the columns `serial`,
 `connector`, `cavity`, `tool` and `result` (PASS or FAIL), in any order. Other columns are passed on
 to the sheet. Rows are in the order of testing, so a serial's last row for a cavity is the one that
-counts, except in what `--watch` adds.
+counts, except in what `--watch` adds. Rows can look like retests and not be, as when Excel saves
+several serials as `2.70107E+11`, so the mail says how many failures were replaced:
+
+    3 failing rows aren't counted, as a later row has the same serial and cavity.
 
 An optional `crimped_at` column, with times such as `2027-01-07 06:30:00`, gives the order in which
 each tool crimped its serials. Each cavity goes by its own times, so crimping in batches is fine.
@@ -68,7 +71,7 @@ all that `--watch` adds then have only that tool's rows. The subject and the fir
     Crimp faults in day.csv for T7: 4 rows read.
 
 - Retests and first tests are still found in the whole file, so a failure that another tool repaired
-  doesn't count. The sheets keep the file's own line numbers.
+  doesn't count, though it's among those said not to. The sheets keep the file's own line numbers.
 - Every unreadable row is still listed, and counted in the subject, since it may be this tool's.
 - Names are compared exactly, so `t7` isn't `T7`. If no readable row names the tool, the run exits
   with 2, and no mail is printed or sent. A tool with no failures is still mailed.
@@ -89,7 +92,8 @@ Proved:
   unreadable row, in the file's order. A result has just what its line says. A line is set aside only
   if it can't be read, and keeps its whole text, apart from any bytes that aren't UTF-8.
 - **Retests.** The failures that count are exactly the failing rows with no later row for the same
-  serial and cavity.
+  serial and cavity. If there are other failing rows, the mail's text has their number, and the two
+  numbers add up to all the failing rows, or with `--tool` to that tool's.
 - **The failure table.** It has a row for each tool and cavity with failures that count, and the right
   number of them. The numbers add up to its total, which is the number of failures that count.
 - **Flags.** A tool is flagged if and only if one of its cavities has a failure that counts on three

@@ -200,6 +200,8 @@ test "repairs don't hide a cavity from --watch" with scenarios {
 
     No failures were counted.
 
+    3 failing rows aren't counted, as a later row has the same serial and cavity.
+
     First tests, before any repair. The failing ones are in first-test-failures.csv.
 
     Tool   Tested  Failed  Repaired    Rate
@@ -361,6 +363,8 @@ test "a stretch goes by each first test's own crimp time" with scenarios {
     T1     J1         1              1
     Total                            1
 
+    1 failing row isn't counted, as a later row has the same serial and cavity.
+
     First tests, before any repair. The failing ones are in first-test-failures.csv.
 
     Tool   Tested  Failed  Repaired    Rate
@@ -401,6 +405,8 @@ test "first tests and latest results are counted apart" with scenarios {
     Tool   Connector  Cavity  Failures
     T7     J1         3              2
     Total                            2
+
+    2 failing rows aren't counted, as a later row has the same serial and cavity.
 
     First tests, before any repair. The failing ones are in first-test-failures.csv.
 
@@ -616,6 +622,8 @@ test "--tool narrows what --watch adds" with scenarios {
     Tool   Connector  Cavity  Failures
     T9     J2         1              1
     Total                            1
+
+    1 failing row isn't counted, as a later row has the same serial and cavity.
 
     First tests, before any repair. The failing ones are in first-test-failures.csv.
 

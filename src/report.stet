@@ -178,6 +178,7 @@ pub fn Report.draft(self) -> Text {
   var paragraphs: List<Text> = [@first_line(), @flags()]
   if @watch is some(watched) { paragraphs.push(watched.list()) }
   paragraphs.push(@summary_table())
+  if @uncounted_note() is some(note) { paragraphs.push(note) }
   if @watch is some(watched) { paragraphs.push(watched.tool_table()) }
   paragraphs.push(order_note(@day.has_crimp_times))
   if @has_unreadable_rows() { paragraphs.push(@unreadable_list()) }
@@ -289,6 +290,21 @@ fn Report.table_rows(self) -> List<List<Text>> {
 
   rows.push(["Total", "", "", @tally.failures.size.with_commas()])
   rows
+}
+
+// Rows can look like retests and not be, as when a spreadsheet has rounded their serials.
+fn Report.uncounted_note(self) -> Text? {
+  claim (result is none) == @uncounted_failures().is_empty()
+  claim if result is some(note) { note == uncounted_line(@uncounted_failures().size) }
+
+  failing = @day.rows.count(row => row.has_failed and (@tool is none or @tool == row.tool))
+  prove failing == rows_of(@day.rows, @tool).count(row => row.has_failed)
+  proof tally.failures_add_up(@day.rows, @tool)
+
+  count = failing - @tally.failures.size
+  if count == 0 { return none }
+
+  "{count.with_noun("failing row isn't", "failing rows aren't")} counted, as a later row has the same serial and cavity.\n"
 }
 
 spec fn uncounted_line(count: Int) -> [u8] {

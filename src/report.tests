@@ -24,6 +24,8 @@ test "the draft has the table, and then the unreadable rows" {
     T1     J1         3              1
     Total                            3
 
+    1 failing row isn't counted, as a later row has the same serial and cavity.
+
     The order of crimping was taken to be the order in which the serials were first tested.
 
     1 row couldn't be read, and may change the findings above. See unreadable-rows.csv.
@@ -160,4 +162,15 @@ test "another tool's retest still replaces a failure, in a report on one tool" {
 test "a report on one tool warns of a cut-off row, though it seems to be another tool's" {
   day = results.read("serial,connector,cavity,result,tool\nA,J1,3,FAIL,T12\nB,J1,3,FAIL,T1")
   expect Report.new("day.csv", day, tool: "T12").draft().contains("\nLine 3 has no line ending")
+}
+
+test "the failures that aren't counted are written like 1,200" {
+  expect report_of(List.filled(1201, "A,J1,3,T1,FAIL"[..]))
+    .draft()
+    .contains("\n\n1,200 failing rows aren't counted, as a later row")
+}
+
+test "a replaced pass isn't mentioned, nor a failure that only an unreadable row retests" {
+  report = report_of(["A,J1,3,T1,PASS", "A,J1,3,T1,FAIL", "A,J1,3,T1,OPEN"])
+  expect not report.draft().contains("counted, as")
 }

@@ -71,3 +71,10 @@ assert os.listdir("drafts") == []
 ended, mails = edit(add_note + "exit 1")
 [left] = os.listdir("drafts")
 assert (ended.returncode, mails) == (1, []) and left in ended.stderr, ended
+
+# The number of failures that aren't counted is part of the report.
+with open("day.csv", "a") as file:
+    file.write("S1,J1,3,T1,PASS\n")
+ended, mails = edit(add_note + 'sed "/^1 failing row/d" "$1" > changed && cat changed > "$1"')
+assert (ended.returncode, mails) == (1, []), ended
+assert "changed or removed: 1 failing row isn't counted" in ended.stderr, ended
