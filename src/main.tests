@@ -853,3 +853,46 @@ test "a retest keeps its serial's place, and its earlier failure isn't counted" 
 
   expect_dry_run("", file, text)
 }
+
+test "a column named Crimped At gives the order" with scenarios {
+  file = """
+    serial,connector,cavity,tool,result,Crimped At
+    H1,J1,3,T7,FAIL,2027-01-07 06:00
+    H4,J1,3,T7,PASS,2027-01-07 06:30
+    H2,J1,3,T7,FAIL,2027-01-07 06:10
+    H3,J1,3,T7,FAIL,2027-01-07 06:20
+
+    """
+
+  text = """
+    Crimp faults in day.csv: 4 rows read.
+
+    1 tool is flagged, for a cavity that failed on three consecutive serials:
+    - T7: J1 cavity 3 failed on H1, H2 and H3
+
+    Only the latest result of a retest counts. The failing rows are in failing-rows.csv.
+
+    Tool   Connector  Cavity  Failures
+    T7     J1         3              3
+    Total                            3
+
+    The order of crimping comes from the file's crimp times.
+
+    """
+
+  expect_dry_run("", file, text)
+}
+
+test "two columns of crimp times are refused, however they're spelled" with scenarios {
+  file = """
+    serial,connector,cavity,tool,result,crimped-at,CrimpedAt
+    H1,J1,3,T7,FAIL,2027-01-07 06:00,2027-01-07 06:05
+
+    """
+
+  with_tool(() => {
+    write_file("day.csv", file)
+    expect run_command("day.csv --dry-run")
+      == failure(2, "day.csv, line 1: there's more than one crimped_at column")
+  })
+}
