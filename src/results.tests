@@ -174,3 +174,29 @@ test "a header that has more of some other separator is still read" {
 
   expect read(file).rows.map(row => row.tool) == ["T1"]
 }
+
+test "the times are found under each spelling, in any case, which is kept" (capitals: [Bool; 10]) {
+  var name = ""
+  for at, byte in "crimped{each("_", " ", "-", "")}at".bytes {
+    name.push_char(Char(if capitals[at] { byte.upper_ascii() } else { byte }))
+  }
+
+  found = read("{name},{header}2027-01-07 06:30,A,J1,3,T1,FAIL\n")
+  expect found.has_crimp_times and found.column_names[0] == name
+  expect found.rows.map(row => row.crimped_at) == [parse_time("2027-01-07 06:30")]
+  expect read("{name},crimped_at,{header}") fails :repeated_column(:crimped_at)
+}
+
+test "no other name is taken for one of our columns" {
+  name = each(
+    "crimped",
+    "crimp_time",
+    "crimped.at",
+    "crimped  at",
+    "crimp edat",
+    "crimped_at_",
+    "re-sult",
+  )
+  found = read("{name},{header}noon,A,J1,3,T1,FAIL\n")
+  expect not found.has_crimp_times and found.rows.size == 1
+}

@@ -38,7 +38,10 @@ spec fn is_header(line: [u8], separator: u8) -> Bool {
 }
 
 spec fn Column.is_named(self, name: [u8]) -> Bool {
-  trimmed(name).map(byte => byte.lower_ascii()) == @name
+  lower = trimmed(name).map(byte => byte.lower_ascii())
+  lower == @name
+    or (self is :crimped_at
+      and (lower == "crimped at" or lower == "crimped-at" or lower == "crimpedat"))
 }
 
 // It has more than one cell, or something other than spaces.
