@@ -45,6 +45,9 @@
 - The separator is a comma, a semicolon, a tab or a bar, whichever splits the header into our columns.
 - Column names, PASS and FAIL can be in any case. Serials, connectors, cavities and tools are compared
   exactly, apart from spaces and invisible characters around them, so `03` isn't `3`.
+- The `crimped_at` column can have a space, a hyphen or nothing in place of its underscore, and the
+  sheets keep the name as it's written. Two such columns exit with 2. A column with any other name
+  isn't read as times, and only the mail's sentence on the order shows that.
 - A row is unreadable if it isn't UTF-8 or CSV, has more or fewer cells than the header, has another
   result or a bad time, or has a blank or a control character in a column that we use. A time has to
   have its hour and minute.

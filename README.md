@@ -42,6 +42,8 @@ several serials as `2.70107E+11`, so the mail says how many failures were replac
 An optional `crimped_at` column, with times such as `2027-01-07 06:30:00`, gives the order in which
 each tool crimped its serials. Each cavity goes by its own times, so crimping in batches is fine.
 **Without that column, the order is taken to be the one in which the serials were first tested.**
+The name can be in any case, with a space, a hyphen or nothing for its underscore, as in `Crimped At`.
+Two such columns are refused. **No other name is read as times,** so `Crimp Time` is just passed on.
 [NOTES.md](NOTES.md) has this and the other choices that the spec left open.
 
 ## Watching first tests

@@ -167,7 +167,7 @@ fn read_header_with(line: [u8], separator: csv.Separator) -> Layout {
       every at in 0..index { (indexes.get(column) == at) == column.is_named(names[at]) }
     }
 
-    column = Column.from_name(visible_part(name).lower_ascii()) else continue
+    column = column_named(visible_part(name).lower_ascii()) else continue
     prove column.is_named(names[index])
 
     if indexes.has(column) { fail Problem.repeated_column(column) }
@@ -182,7 +182,19 @@ fn read_header_with(line: [u8], separator: csv.Separator) -> Layout {
     if indexes.get(column) is some(at) { column.is_named(cells_on(line, separator)[at]) }
   }
 
+  prove every column: Column { column is :crimped_at or indexes.has(column) }
+  prove every column: Column {
+    column is :crimped_at or any name in cells_on(line, separator) { column.is_named(name) }
+  }
+
   Layout { separator, names, indexes }
+}
+
+fn column_named(name: Str) -> Column? {
+  match name {
+    "crimped at" | "crimped-at" | "crimpedat" => :crimped_at
+    else => Column.from_name(name)
+  }
 }
 
 // Each line is parsed alone, so that a stray quote can't swallow the rows below it.
