@@ -896,3 +896,30 @@ test "two columns of crimp times are refused, however they're spelled" with scen
       == failure(2, "day.csv, line 1: there's more than one crimped_at column")
   })
 }
+
+test "a file that's cut inside a last column of notes gets a warning" with scenarios {
+  file = """
+    serial,connector,cavity,tool,result,note
+    H1,J1,3,T7,FAIL,pull 44 N
+    H2,J1,3,T7,FAIL,pull 4
+    """
+
+  text = """
+    Crimp faults in day.csv: 2 rows read.
+
+    No tool is flagged.
+
+    Only the latest result of a retest counts. The failing rows are in failing-rows.csv.
+
+    Tool   Connector  Cavity  Failures
+    T7     J1         3              2
+    Total                            2
+
+    The order of crimping was taken to be the order in which the serials were first tested.
+
+    Line 3 has no line ending, so it may have been cut off, and may change the findings above.
+
+    """
+
+  expect_dry_run("", file, text)
+}
