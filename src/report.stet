@@ -171,6 +171,7 @@ pub fn Report.draft(self) -> Text {
   }
 
   claim if @day.unreadable.size > 0 { result.contains(@unreadable_list()) }
+  claim if @day.unfinished_line is some(line) { result.contains(cut_warning(line)) }
   claim if @watch is some(watched) {
     result.contains(watched.list()) and result.contains(watched.tool_table())
   }
@@ -182,11 +183,7 @@ pub fn Report.draft(self) -> Text {
   if @watch is some(watched) { paragraphs.push(watched.tool_table()) }
   paragraphs.push(order_note(@day.has_crimp_times))
   if @has_unreadable_rows() { paragraphs.push(@unreadable_list()) }
-  if @day.unfinished_line is some(line) {
-    paragraphs.push(
-      "Line {line} has no line ending, so it may have been cut off, and may change the findings above.\n"
-    )
-  }
+  if @day.unfinished_line is some(line) { paragraphs.push(cut_warning(line)) }
 
   prove every at in 0..paragraphs.size { paragraphs.join("\n").contains(paragraphs[at]) } by {
     substrings.join_contains(paragraphs.map(paragraph => paragraph.bytes), "\n", at)
@@ -316,6 +313,10 @@ spec fn uncounted_line(count: Int) -> [u8] {
 table order_note(has_crimp_times: Bool) -> Str {
   true  => "The order of crimping comes from the file's crimp times.\n"
   false => "The order of crimping was taken to be the order in which the serials were first tested.\n"
+}
+
+fn cut_warning(line: Int) -> Text {
+  "Line {line} has no line ending, so it may have been cut off, and may change the findings above.\n"
 }
 
 fn Report.unreadable_list(self) -> Text {

@@ -106,8 +106,6 @@ test "the draft warns if the last row may have been cut off, and still reads" {
     )
 }
 
-fn meaning(row: results.Row) -> results.Row { results.Row { ..row, cells: [] } }
-
 test "a file cut off anywhere has only true results, or the draft warns" (number: u16, turn: u8) {
   columns: List<(Text, Text)> = [
     ("serial", "H{number}"),
@@ -126,22 +124,22 @@ test "a file cut off anywhere has only true results, or the draft warns" (number
   header = "{turned.map(column => column.0).join(",")}{ending}"
   line = "{turned.map(column => column.1).join(",")}{ending}"
   whole = "{header}{line}{line}"
-  true_rows = results.read(whole).rows.map(row => meaning(row))
+  true_rows = results.read(whole).rows
   expect true_rows.size == 2
 
   for size in header.size..=whole.size {
     file = whole.first_bytes(size)
     day = results.read(file)
     warns = Report.new("day.csv", day).draft().contains("may change the findings above")
-    expect warns or day.rows.all(row => true_rows.has(meaning(row)))
+    expect warns or day.rows.all(row => true_rows.has(row))
     if file.ends_with("\n") { expect not warns }
   }
 }
 
-test "a missing line ending isn't reported where a cut couldn't mislead" {
-  (name, cell) = each(("", ""), (",ohms", ",9"))
+test "a missing line ending is reported, unless the last column is the result" {
+  (name, cell) = each(("", ""), (",ohms", ",9"), (",note", ","), (",", ","))
   day = results.read("serial,connector,cavity,tool,result{name}\nA,J1,3,T1,FAIL{cell}")
-  expect not Report.new("day.csv", day).draft().contains("cut off")
+  expect Report.new("day.csv", day).draft().contains("cut off") == (name != "")
 }
 
 test "a space that isn't ASCII doesn't make one tool into two, and hide its flag" {

@@ -93,6 +93,12 @@ pub fn read(file: [u8]) -> Results {
       and result.is_read_from(file.parts('\n'), layout)
   }
 
+  // A row with no line ending is trusted only if it ends in PASS or FAIL, which shows that it's whole.
+  claim if succeeds {
+    spec last_line = file.parts('\n').size
+    result.unfinished_line == if result.rows.any(row => row.line == last_line) and not Column.result.is_named(result.column_names[result.column_names.size - 1]) { last_line } else { none }
+  }
+
   lines = file.split('\n').list()
   layout = read_header(lines[0])
   var results = Results {
