@@ -56,7 +56,8 @@
   an unreadable PASS between failures can flag a good tool, and an unreadable FAIL can hide a flag or
   a cavity to watch. The mail warns that the findings may change, and quotes the start of the first 20.
 - A last row with no line ending counts, but the mail warns that it may have been cut off. There's no
-  warning if the last column is the result or one that we don't use, where a cut can't mislead.
+  warning if the last column is the result, since part of a PASS or a FAIL is unreadable. A file that's
+  cut at the end of a line gets none either, though the lost rows can hide a flag.
 
 ### Cavities and retests
 - A cavity is a position in one connector, so position 3 of J1 isn't position 3 of J2.

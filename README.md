@@ -93,6 +93,8 @@ Proved:
   semicolons, tabs or bars. Each line below it, unless it's blank, becomes either one result or one
   unreadable row, in the file's order. A result has just what its line says. A line is set aside only
   if it can't be read, and keeps its whole text, apart from any bytes that aren't UTF-8.
+- **A cut-off file.** If the last row was read and has no line ending, the mail's text warns that it
+  may have been cut off, unless the last column is the result. A cut at the end of a line isn't seen.
 - **Retests.** The failures that count are exactly the failing rows with no later row for the same
   serial and cavity. If there are other failing rows, the mail's text has their number, and the two
   numbers add up to all the failing rows, or with `--tool` to that tool's.
@@ -137,8 +139,8 @@ Only tested:
 - Taking the spaces off a cell, and turning a `crimped_at` cell into a time. The proofs take both as
   given.
 - That what's printed is the mail's text, and the exit code of a dry run.
-- The warning that the last row may have been cut off, the subject's count of unreadable rows, and the
-  sentence that says where the order of crimping came from.
+- The subject's count of unreadable rows, and the sentence that says where the order of crimping came
+  from.
 - Reading K and N from the command line, and the Rate column.
 - That a refused `--tool` prints no mail and opens no editor, and that giving it twice is refused.
 - Lining up the tables, and the order of their rows, of the flags, of the watch list and of the

@@ -93,10 +93,17 @@ pub fn read(file: [u8]) -> Results {
       and result.is_read_from(file.parts('\n'), layout)
   }
 
-  // A row with no line ending is trusted only if it ends in PASS or FAIL, which shows that it's whole.
+  // A row with no line ending is trusted only if it ends in PASS or FAIL, which shows that it's
+  // whole.
   claim if succeeds {
     spec last_line = file.parts('\n').size
-    result.unfinished_line == if result.rows.any(row => row.line == last_line) and not Column.result.is_named(result.column_names[result.column_names.size - 1]) { last_line } else { none }
+    result.unfinished_line
+      == if result.rows.any(row => row.line == last_line)
+          and not Column.result.is_named(result.column_names[result.column_names.size - 1]) {
+            last_line
+          } else {
+            none
+          }
   }
 
   lines = file.split('\n').list()
@@ -235,11 +242,8 @@ fn Layout.read_row(self, line_number: Int, line: [u8]) -> Row {
   }
 }
 
-// Whether a row that's cut off in its last cell can read as a different row. Part of a PASS or a
-// FAIL can't be read, and a column that we don't use changes no finding.
-fn Layout.can_hide_a_cut(self) -> Bool {
-  @indexes.any((column, index) => column is not :result and index == @names.size - 1)
-}
+// Whether a row that's cut off in its last cell can still be read. Part of a PASS or a FAIL can't.
+fn Layout.can_hide_a_cut(self) -> Bool { @indexes[:result] != @names.size - 1 }
 
 fn Layout.value(self, cells: [Text], column: Column) -> Text {
   claim succeeds == is_value(visible_part(cells[@indexes[column]]))
