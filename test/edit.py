@@ -78,3 +78,33 @@ with open("day.csv", "a") as file:
 ended, mails = edit(add_note + 'sed "/^1 failing row/d" "$1" > changed && cat changed > "$1"')
 assert (ended.returncode, mails) == (1, []), ended
 assert "changed or removed: 1 failing row isn't counted" in ended.stderr, ended
+
+
+def add_bytes(note, *arguments):
+    with open("note", "wb") as file:
+        file.write(note)
+    return edit('cat note >> "$1"', *arguments)
+
+
+# A note is sent whole or not at all, and the report's own U+FFFD is no reason to refuse it.
+note = "off by ±12 µm\n"
+for row in [b"", b"S5,J1,3,T1,\xb5\n"]:
+    with open("day.csv", "ab") as file:
+        file.write(row)
+    draft = relay.run("--dry-run")[0].stdout
+    assert ("\ufffd" in draft) == bool(row)
+    ended, [mail] = add_bytes(note.encode())
+    assert ended.returncode == 0 and relay.body(mail) == draft + note, ended
+
+    for damaged in [note.encode("latin-1"), "12 \ufffdm\n".encode(), "12 µ".encode()[:-1]]:
+        for options in [[], ["--dry-run"]]:
+            ended, mails = add_bytes(damaged, *options)
+            assert (ended.returncode, mails) == (1, []) and "UTF-8" in ended.stderr, ended
+            assert ended.stdout == draft + damaged.decode(errors="replace").strip() + "\n", ended
+
+# An editor that saves Latin-1 may change the report's U+FFFD too. The message gives both reasons.
+with open("note", "wb") as file:
+    file.write((draft + note).encode("latin-1", errors="replace"))
+ended, mails = edit('cat note > "$1"')
+assert (ended.returncode, mails) == (1, []), ended
+assert "UTF-8" in ended.stderr and "changed or removed: - Line 8" in ended.stderr, ended
