@@ -20,7 +20,7 @@ claim never uses programs except [user.any_editor]
 claim never uses network except [mail.send, network.io]
 
 // The relay is given the report of the file that was named, for the lead alone. Its text is the
-// draft, or else has all of the draft and all that the editor saved.
+// draft, or else has all of the draft and all that the editor saved, undamaged.
 claim before mail.send(_, sent, _) {
   any cli.read<Options>(_, _, _, _, _) returned options {
     any read_report(file, threshold, _) returned report {
@@ -50,6 +50,7 @@ claim before mail.send(_, sent, _) {
         })
         and if options.add_notes {
           notes.keeps_lines(sent.text, report.draft())
+            and notes.are_undamaged(sent.text, report.draft())
             and any user.any_editor(_, _, _) returned :saved(edited) {
               notes.keeps_notes(sent.text, edited)
             }

@@ -76,6 +76,17 @@ pub spec fn keeps_lines(edited: Str, draft: Str) -> Bool {
   is_subsequence(filled_lines(draft), filled_lines(edited))
 }
 
+// Each line with a U+FFFD is one of the draft's own, and so no note has one. That's what we're
+// given in place of any bytes that the editor saved and that aren't UTF-8.
+pub spec fn are_undamaged(edited: Str, draft: Str) -> Bool {
+  every line in filled_lines(edited) {
+    if line.contains("\u{fffd}") {
+      filled_lines(edited).count(each => each == line)
+        <= filled_lines(draft).count(each => each == line)
+    }
+  }
+}
+
 spec fn filled_lines(text: Str) -> [[u8]] {
   text.lines().map(line => line.trim()).filter(line => line.size > 0)
 }
