@@ -19,8 +19,8 @@
 5. A tool is flagged if and only if one of its cavities failed on three consecutive serials, in the
    order that tool crimped them, which is [that cavity's own](#the-order-of-crimping-and-flags). With
    `--tool`, this holds of that tool, and rule 11 of the others.
-6. The lead gets the engineer's notes with the report unchanged, or gets nothing. What `--watch` adds
-   to the text is part of the report.
+6. The lead gets the engineer's notes undamaged, with the report unchanged, or gets nothing. What
+   `--watch` adds to the text is part of the report.
 7. One run sends at most one mail, and says that it was sent only if the relay accepted it.
 8. A cavity is on the watch list if and only if it has a stretch with at least K failures. No later
    row for the same serial and cavity changes the list, Tested or Failed. With `--tool`, this and
@@ -137,5 +137,10 @@
   number. A code such as MAR12 gets none, so Excel may show it as a date.
 - Notes go out unmarked, so one can read "No tool is flagged.", or look like a row of a table that the
   total leaves out.
-- Notes have to be saved as UTF-8. Any other bytes are sent as U+FFFD.
+- If a note has bytes that aren't UTF-8, or the character U+FFFD, the edited draft is printed, nothing
+  is sent, and the run exits with 1 and says "UTF-8". A U+FFFD in the report's own lines is no reason to
+  refuse, but a changed or second copy of such a line is a note. If a line of the report was lost too,
+  the message gives both reasons.
+- An editor that saves `?` for a character that its encoding lacks can't be told from one where `?` was
+  typed, so that note is sent.
 - The mail has one recipient, and sending is tried once.

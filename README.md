@@ -18,7 +18,8 @@ Build it with `stet release -o out/crimp-mailer`, and keep the files in out/ tog
 - The mail's text is printed on standard output. With `--dry-run`, nothing is sent. If it can't be
   printed, nothing is sent either, and a draft that you edited goes to standard error.
 - `--edit` opens the draft in `$VISUAL` or `$EDITOR`. Add notes anywhere, on lines of their own.
-  Nothing is sent if you add none, or if you change or remove a line of the report.
+  Nothing is sent if you add none, if you change or remove a line of the report, or if a note isn't
+  UTF-8 or has the character �.
 - `--watch K/N`, such as `--watch 3/10`, adds the [report on first tests](#watching-first-tests).
   K and N are digits, with 2 ≤ K ≤ N ≤ 999.
 - `--tool NAME`, such as `--tool T7`, makes it a [mail about one tool](#a-mail-about-one-tool).
@@ -123,11 +124,10 @@ Proved:
   number of readable rows that name it. The name is refused if and only if no readable row has it,
   and then no mail is sent.
 - **Notes.** With `--edit`, the mail's text has every line of the report, in order, and the words of
-  every note. An edited draft is accepted if and only if the report's lines are there and a line was
-  added. Blank lines and the spaces around a line don't count. Once the editor has returned the notes,
-  they're written to standard output, or failing that to standard error. Nothing checks what a note
-  says, so one can look like a line of the report. Save notes as UTF-8, or characters such as µ are
-  lost.
+  every note. An edited draft is accepted if and only if the report's lines are there, a line was
+  added, and no note has a �. Blank lines and the spaces around a line don't count. Once the editor has
+  returned the notes, they're written to standard output, or failing that to standard error. Nothing
+  checks what a note says, so one can look like a line of the report.
 - **Sending.** A run sends at most one mail, and a dry run sends none. Any other run that gets past
   its options exits with 0 if and only if the relay accepted the mail, and only then says "sent to". If
   it's unknown whether the relay took it, the exit code is 3.
@@ -148,6 +148,7 @@ Only tested:
 - That a flag shows its cavity's *first* run of three serials.
 - The reasons and quotes for unreadable rows, the rest of the wording, and that the text says nothing
   more.
+- That bytes which aren't UTF-8 come back from the editor as �, and so are refused.
 - That each note keeps its place and its own line, and that the editor's instructions aren't sent.
 - That a `'` goes before a cell that a spreadsheet would run as a formula or change to a number.
 - That the mail is from the `--from` address, and that its HTML version shows the same as its text.

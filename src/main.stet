@@ -149,6 +149,8 @@ fn open_editor(text: Str) -> Text {
   }
 }
 
+const encoding_advice = "save the draft as UTF-8, with no \u{fffd} in your notes"
+
 // Returns the mail's text. It's printed first, so that the notes survive if it's refused here or by
 // the relay.
 fn prepare_body(draft: Str, add_notes: Bool) -> Text {
@@ -171,8 +173,12 @@ fn prepare_body(draft: Str, add_notes: Bool) -> Text {
     :has_notes => body
     // This is also what happens when an editor returns before its window is closed.
     :no_notes => fail Failure.not_sent("no notes were added. To send it as it is, leave out --edit")
-    :lost_line(line) =>
-      fail Failure.not_sent("this line of the report was changed or removed: {line}")
+    :damaged_note => fail Failure.not_sent(encoding_advice)
+    :lost_line(line) => {
+      // Saving in another encoding can change the report's lines as well as the notes.
+      advice = if notes.has_damage(draft, body) { "{encoding_advice}. Also, " } else { "" }
+      fail Failure.not_sent("{advice}this line of the report was changed or removed: {line}")
+    }
   }
 }
 

@@ -6,7 +6,7 @@ const instructions = """
   # To cancel, quit without saving. These two lines aren't sent.
   """
 
-pub type Verdict = has_notes | no_notes | lost_line(Text)
+pub type Verdict = has_notes | no_notes | damaged_note | lost_line(Text)
 
 pub fn with_instructions(draft: Str) -> Text { "{instructions}\n\n{draft}" }
 
@@ -25,7 +25,9 @@ pub fn without_instructions(edited: Str) -> Text {
 
 pub fn check(draft: Str, edited: Str) -> Verdict {
   claim (result is :has_notes)
-    == (keeps_lines(edited, draft) and filled_lines(edited).size > filled_lines(draft).size)
+    == (keeps_lines(edited, draft)
+      and filled_lines(edited).size > filled_lines(draft).size
+      and are_undamaged(edited, draft))
   claim (result is :lost_line(_)) == not keeps_lines(edited, draft)
 
   // No line of the report goes missing, whatever it holds.
@@ -35,7 +37,38 @@ pub fn check(draft: Str, edited: Str) -> Verdict {
     }
   }
 
-  compare(significant_lines(draft), significant_lines(edited))
+  verdict = compare(significant_lines(draft), significant_lines(edited))
+  if verdict is :has_notes and has_damage(draft, edited) { :damaged_note } else { verdict }
+}
+
+// A report can have a U+FFFD of its own, as in a quoted unreadable row.
+pub fn has_damage(draft: Str, edited: Str) -> Bool {
+  claim result == not are_undamaged(edited, draft)
+
+  in_draft = damaged_lines(draft)
+  in_edited = damaged_lines(edited)
+  significant_lines(edited).any(line => (in_edited.get(line) else 0) > (in_draft.get(line) else 0))
+}
+
+// How many times each line with a U+FFFD appears.
+fn damaged_lines(text: Str) -> Map<Text, Int> {
+  claim every line: Text {
+    (result.get(line) else 0)
+      == if line.contains("\u{fffd}") { copies(filled_lines(text), line) } else { 0 }
+  }
+
+  var counts = Map<Text, Int>()
+  lines = significant_lines(text)
+  for at, line in lines {
+    invariant every other: Text {
+      (counts.get(other) else 0)
+        == if other.contains("\u{fffd}") { copies(bytes_of(lines)[..at], other) } else { 0 }
+    }
+
+    if line.contains("\u{fffd}") { counts.increment(line) }
+  }
+
+  counts
 }
 
 // Editors change blank lines, line endings and trailing spaces without being asked.
@@ -79,13 +112,15 @@ pub spec fn keeps_lines(edited: Str, draft: Str) -> Bool {
 // Each line with a U+FFFD is one of the draft's own, and so no note has one. That's what we're
 // given in place of any bytes that the editor saved and that aren't UTF-8.
 pub spec fn are_undamaged(edited: Str, draft: Str) -> Bool {
-  every line in filled_lines(edited) {
-    if line.contains("\u{fffd}") {
-      filled_lines(edited).count(each => each == line)
-        <= filled_lines(draft).count(each => each == line)
-    }
-  }
+  every line in filled_lines(edited) { not is_damaged_note(line, edited, draft) }
 }
+
+spec fn is_damaged_note(line: [u8], edited: Str, draft: Str) -> Bool {
+  line.contains("\u{fffd}")
+    and copies(filled_lines(edited), line) > copies(filled_lines(draft), line)
+}
+
+spec fn copies(lines: [[u8]], line: [u8]) -> Int { lines.count(each => each == line) }
 
 spec fn filled_lines(text: Str) -> [[u8]] {
   text.lines().map(line => line.trim()).filter(line => line.size > 0)

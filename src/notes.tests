@@ -9,7 +9,8 @@ expect without_instructions(with_instructions("#3 die is worn\r\n")) == "#3 die 
 test "a note can go anywhere" (place: u8, note: Text) {
   var lines = draft.lines().map(line => copy line)
   lines.insert(Int(place) % (lines.size + 1), "Note: {note}")
-  expect check(draft, lines.join("\n")) == :has_notes
+  expect check(draft, lines.join("\n"))
+    == if note.contains("\u{fffd}") { :damaged_note } else { :has_notes }
 }
 
 test "notes are kept as they were written, even ones that look like ours" {
@@ -67,4 +68,19 @@ test "spaces around any line neither make a note nor hide one" (pads: [(Padding,
   expect check(draft, without_instructions(edited)) == :no_notes
   expect significant_lines(without_instructions("{edited}#3 die"))
     == ["Flagged", "T1  3", "T2  1", "#3 die"]
+}
+
+const quoting = "Flagged\n- Line 2: S\u{fffd}\n"
+
+test "a note is damaged just if it has a U+FFFD, wherever it goes" (place: u8, note: List<u8>) {
+  text = note.utf8_lossy()
+  var lines = quoting.lines().map(line => copy line)
+  lines.insert(Int(place) % (lines.size + 1), "Note: {text}")
+  expect check(quoting, lines.join("\n"))
+    == if text.contains("\u{fffd}") { :damaged_note } else { :has_notes }
+}
+
+test "the report's own U+FFFD isn't damage, but a copy of its line is a note" {
+  expect check(quoting, "Flagged\r\n  - Line 2: S\u{fffd} \r\noff by ±12 µm") == :has_notes
+  expect check(quoting, "{quoting}- Line 2: S\u{fffd}\n") == :damaged_note
 }
