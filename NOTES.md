@@ -1,13 +1,7 @@
 # Notes
 
 ## Open questions about the spec
-1. **Should a mail about one tool list the unreadable rows that seem to be another tool's?** The ticket
-   leaves out "the other tools' rows", and makes the subject's counts the tool's. But an unreadable row
-   may be this tool's, or a retest of its crimp, and rule 4 says that none is dropped. So for now they're
-   all listed, attached and counted in the subject.
-2. **What should `--watch` show for a tool that has only retests,** such as a hand tool for repairs? It
-   has no first test, and so no rate. For now, the table by tool has just its Total row, of zeros, with
-   `-` as the Rate, since 0.00% would read as a good result.
+None.
 
 ## Rules that must always hold
 1. When a serial was retested, only its latest result counts. The exceptions are the four things that
@@ -44,13 +38,16 @@
   counts if it looks like a row.
 - The separator is a comma, a semicolon, a tab or a bar, whichever splits the header into our columns.
 - Column names, PASS and FAIL can be in any case. Serials, connectors, cavities and tools are compared
-  exactly, apart from spaces and invisible characters around them, so `03` isn't `3`.
+  exactly, apart from spaces and invisible characters around them, so `03` isn't `3`. Nothing warns of
+  names that look alike, so a failing row with `t7`, or with a zero-width space inside `T7`, can cost T7
+  its flag.
 - The `crimped_at` column can have a space, a hyphen or nothing in place of its underscore, and the
   sheets keep the name as it's written. Two such columns exit with 2. A column with any other name
   isn't read as times, and only the mail's sentence on the order shows that.
 - A row is unreadable if it isn't UTF-8 or CSV, has more or fewer cells than the header, has another
   result or a bad time, or has a blank or a control character in a column that we use. A time has to
-  have its hour and minute.
+  have its hour and minute. A flaw in a column that we don't use, such as a stray quote or a µ in
+  Windows-1252 in a note, sets the whole row aside too.
 - An unreadable row takes no part in the findings, since any of its cells may be wrong: it doesn't
   replace an earlier result, give its serial a place in a tool's order, or count as a first test. So
   an unreadable PASS between failures can flag a good tool, and an unreadable FAIL can hide a flag or
@@ -65,6 +62,11 @@
   failure that nobody looked at again.
 - A retest replaces the earlier result even if another tool made the new crimp. A failure counts
   against the tool in its own row.
+- The latest result is the last in the file, whatever its crimp time. So a file that's sorted newest
+  first counts the oldest result, and has the newest as its first test, with no warning.
+- Any rows with the same serial and cavity are taken for retests. So are serials that Excel rounded or
+  that the scanner wrote as `NOREAD`, two part numbers that share serials, and two wires in one cavity.
+  Those can hide a flag, and only the paragraph below shows it.
 - Right after the failure table, or "No failures were counted.", a paragraph gives the number of
   readable FAIL rows that a later readable row replaced, whatever that row's result or tool. With
   `--tool`, it's of the replaced rows that name that tool. With none, it's left out. It's a line of the
@@ -77,7 +79,8 @@
 - For flags, each cavity has its own order of the tool's serials. A serial goes by the tool's earliest
   crimp of that cavity on it, or by its earliest of any cavity if it crimped only others. Between equal
   times, the serial with the tool's earliest crimp of any cavity comes first, and then the file's order
-  of those crimps decides.
+  of those crimps decides. So times that are only to the minute can hide a flag, though the mail says
+  that they gave the order.
 - A rework doesn't move a serial. So three harnesses that are reworked one after another, and all fail
   again, flag nothing if they were first crimped apart.
 - Crimp times are trusted as they're written, to the millisecond, and one with no offset is UTC. So the
@@ -123,8 +126,10 @@
   cut off still gets its warning, whichever tool they seem to name.
 - NAME is compared exactly as it's typed, with any spaces around it. If no readable row has it, the run
   exits with 2 and names `--tool`, and no mail is printed, edited or sent. So it does if the option is
-  given twice. A tool with no failures is still mailed.
-- If the tool has no first test, the table by tool has just its Total row, of zeros, with `-` as the Rate.
+  given twice. A tool with no failures is still mailed, so if one passing row has the slip `t7`,
+  `--tool t7` mails a clean report of that row.
+- If the tool has no first test, as a hand tool for repairs may not, the table by tool has just its
+  Total row, of zeros, with `-` as the Rate.
 
 ### The mail
 - The failure table has the most failures first. Ties go by tool and then connector, character by
@@ -135,6 +140,8 @@
 - A day with no failures is still mailed. If no row could be read, the subject says so.
 - In the sheets, a `'` goes before a cell that a spreadsheet would run as a formula or change to a
   number. A code such as MAR12 gets none, so Excel may show it as a date.
+- A `'` can go inside a cell too, after a separator in it. The note `a,=1` is attached as `a,'=1`, and
+  the unreadable line `H2,J1,-3,=x` as `H2,J1,'-3,'=x`, so take them out before pasting a row back.
 - Notes go out unmarked, so one can read "No tool is flagged.", or look like a row of a table that the
   total leaves out.
 - If a note has bytes that aren't UTF-8, or the character U+FFFD, the edited draft is printed, nothing
@@ -143,4 +150,5 @@
   the message gives both reasons.
 - An editor that saves `?` for a character that its encoding lacks can't be told from one where `?` was
   typed, so that note is sent.
+- The editor shares standard output, so `--edit > copy.txt` sends its screen to the file.
 - The mail has one recipient, and sending is tried once.

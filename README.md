@@ -41,7 +41,7 @@ several serials as `2.70107E+11`, so the mail says how many failures were replac
     3 failing rows aren't counted, as a later row has the same serial and cavity.
 
 An optional `crimped_at` column, with times such as `2027-01-07 06:30:00`, gives the order in which
-each tool crimped its serials. Each cavity goes by its own times, so crimping in batches is fine.
+each tool crimped its serials. Each cavity goes by its own times, since it may be crimped in a batch.
 **Without that column, the order is taken to be the one in which the serials were first tested.**
 The name can be in any case, with a space, a hyphen or nothing for its underscore, as in `Crimped At`.
 Two such columns are refused. **No other name is read as times,** so `Crimp Time` is just passed on.
@@ -107,8 +107,8 @@ Proved:
   list of flags names just the cavities with such a run, each with three of its serials.
 - **The mail.** It's addressed to the lead alone, and reports on the file that was named. Its text has
   that table, those flags and the number of any unreadable rows. Its sheets have exactly the failures
-  that count and the unreadable rows. A cell is unchanged, except that it may gain a `'`. If any
-  result was read, the subject has the numbers of flagged tools and failures.
+  that count and the unreadable rows. A cell is unchanged, except that it may gain a `'` at its
+  start or inside it. If any result was read, the subject has the numbers of flagged tools and failures.
 - **The watch list.** A cavity is on it, once, if and only if it has a stretch with at least K
   failures. Its line has the stretch with the most, the earliest on a tie, and the right totals. A
   retest never changes which cavities are listed, their lines, Tested or Failed.

@@ -1,5 +1,7 @@
 # Reviews
 
+The owner has decided every case below. NOTES.md has the rules and limits that hold today.
+
 ## 2027-01-07, of d49bbfa
 **No bug was found.**
 
