@@ -156,7 +156,8 @@ Only tested:
   So it's only tested that a run with nothing wrong does send its mail.
 
 The built program's mail is compared with a plain model on random days, with and without `--watch` and
-`--tool`, and with neither on one of 500,000 rows, which takes about a second and 500 MB. With `--watch`,
-a million rows take about four seconds and 2 GB, whatever N is, or ten seconds and 2.6 GB if they all
-fail, across 500,000 tools. `--tool` adds little or nothing to that. The tests try TLS and logins only
-with a simulated relay, and the editor with shell scripts in its place.
+`--tool`, and with neither on one of 500,000 rows. A million rows take about two seconds and 1.3 GB, or
+up to seven seconds and 2.3 GB if they all fail, however many cavities they have. With `--watch`, that's
+about four seconds and 2 GB, whatever N is, or up to ten seconds and 2.9 GB. `--tool` adds little or
+nothing. The tests try TLS and logins only with a simulated relay, and the editor with shell scripts in
+its place.
