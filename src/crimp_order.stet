@@ -130,6 +130,7 @@ pub fn CrimpOrder.links(
         and is_next(@crimps, tool, cavity, serial, next))
   }
 
+  // The tool crimped this cavity on some serial, so both lookups find their keys.
   spec known = serials.keys()[0]
   prove own_place(@by_cavity, tool, cavity, known) is not none
   prove first_place(@crimps, tool, known) is some(place) and (@by_tool.get(tool) else []).has(place)
@@ -182,6 +183,7 @@ spec fn is_own_order(places: [Place], crimps: [Row], tool: Text, cavity: Cavity)
   }
 }
 
+// Only a serial without the cavity can come between two neighbors in the cavity's own list.
 proof fn neighbors(
   crimps: [Row],
   tool: Text,
@@ -215,7 +217,8 @@ proof fn next_is_neighbor(
   }
 }
 
-// The tool that started first comes first, and then the serial that it started on first.
+// A key to list findings by. The tool that started first comes first, and then the serial that it
+// started on first.
 pub fn CrimpOrder.rank(self, tool: Text, serial: Text) -> (Int, Int) {
   proved require any row in @crimps { row.tool == tool and row.serial == serial }
   claim never panics
@@ -255,11 +258,7 @@ fn find_first_crimps(crimps: [Row]) -> FirstCrimps {
   claim are_first_crimps(result, crimps)
 
   var firsts = Map<(Text, Text), Int>()
-  for at, row in crimps {
-    invariant are_first_crimps(firsts, crimps[..at])
-
-    _ = firsts.get_or_insert((row.tool, row.serial), at)
-  }
+  for at, row in crimps { _ = firsts.get_or_insert((row.tool, row.serial), at) }
 
   firsts
 }

@@ -38,6 +38,15 @@ pub fn check(draft: Str, edited: Str) -> Verdict {
   }
 
   verdict = compare(significant_lines(draft), significant_lines(edited))
+
+  // A line of the draft that isn't blank is one of its filled lines, and so one of the edited
+  // text's.
+  prove if verdict is not :lost_line(_) {
+    every line in draft.lines() {
+      line.trim().is_empty() or filled_lines(edited).has(line.trim())
+    }
+  }
+
   if verdict is :has_notes and has_damage(draft, edited) { :damaged_note } else { verdict }
 }
 

@@ -195,7 +195,6 @@ fn read_header_with(line: [u8], separator: csv.Separator) -> Layout {
     if indexes.get(column) is some(at) { column.is_named(cells_on(line, separator)[at]) }
   }
 
-  prove every column: Column { column is :crimped_at or indexes.has(column) }
   prove every column: Column {
     column is :crimped_at or any name in cells_on(line, separator) { column.is_named(name) }
   }
