@@ -199,6 +199,29 @@ proof fn neighbors(
       was_crimped(crimps, tool, cavity, place.serial)
         or not (places[at - 1].is_before(place) and place.is_before(places[at]))
     }
+
+  from = places[at - 1]
+  to = places[at]
+  prove place_of(crimps, tool, cavity, from.serial) == from by { prove places.has(from) }
+  prove place_of(crimps, tool, cavity, to.serial) == to by { prove places.has(to) }
+  prove every place in places { not (from.is_before(place) and place.is_before(to)) }
+
+  // Any serial's place is in one of the two lists.
+  prove every serial: Text {
+    if place_of(crimps, tool, cavity, serial) is some(place) {
+      place.serial == serial
+        and if was_crimped(crimps, tool, cavity, serial) {
+          places.has(place)
+        } else {
+          firsts.has(place)
+        }
+    }
+  }
+
+  prove every place in firsts {
+    was_crimped(crimps, tool, cavity, place.serial)
+      or place_of(crimps, tool, cavity, place.serial) == place
+  }
 }
 
 proof fn next_is_neighbor(
@@ -215,6 +238,20 @@ proof fn next_is_neighbor(
   claim any at in 1..places.size {
     places[at - 1].serial == serial and places[at].serial == next
   }
+
+  from = place_of(crimps, tool, cavity, serial) else return
+  to = place_of(crimps, tool, cavity, next) else return
+  prove places.has(from) and places.has(to)
+
+  // Whatever follows `from` in the list can't be before `to`, so it is `to`.
+  at = places.find(from) else return
+  prove at + 1 < places.size
+  prove place_of(crimps, tool, cavity, places[at + 1].serial) == places[at + 1] by {
+    prove places.has(places[at + 1])
+  }
+
+  prove not places[at + 1].is_before(to)
+  prove places[at + 1] == to
 }
 
 // A key to list findings by. The tool that started first comes first, and then the serial that it
