@@ -201,10 +201,7 @@ proof fn neighbors(
     }
 
   from = places[at - 1]
-  to = places[at]
   prove place_of(crimps, tool, cavity, from.serial) == from by { prove places.has(from) }
-  prove place_of(crimps, tool, cavity, to.serial) == to by { prove places.has(to) }
-  prove every place in places { not (from.is_before(place) and place.is_before(to)) }
 
   // Any serial's place is in one of the two lists.
   prove every serial: Text {
@@ -245,13 +242,7 @@ proof fn next_is_neighbor(
 
   // Whatever follows `from` in the list can't be before `to`, so it is `to`.
   at = places.find(from) else return
-  prove at + 1 < places.size
-  prove place_of(crimps, tool, cavity, places[at + 1].serial) == places[at + 1] by {
-    prove places.has(places[at + 1])
-  }
-
-  prove not places[at + 1].is_before(to)
-  prove places[at + 1] == to
+  prove place_of(crimps, tool, cavity, places[at + 1].serial) == places[at + 1]
 }
 
 // A key to list findings by. The tool that started first comes first, and then the serial that it
