@@ -184,3 +184,73 @@ test "--tool takes just one name" with scenarios {
     expect since.outgoing_calls("MAIL").is_empty()
   })
 }
+
+test "a tool that has only retests has failures, but no first tests" with scenarios {
+  file = """
+    serial,connector,cavity,tool,result
+    H1,J1,3,T7,FAIL
+    H2,J1,3,T7,FAIL
+    H1,J1,3,HAND,FAIL
+    H2,J1,3,HAND,FAIL
+    H1,J1,3,HAND,PASS
+
+    """
+
+  text = """
+      Crimp faults in day.csv for HAND: 3 rows read.
+
+      No tool is flagged.
+
+    > No cavity to watch.
+
+      Only the latest result of a retest counts. The failing rows are in failing-rows.csv.
+
+      Tool   Connector  Cavity  Failures
+    > HAND   J1         3              1
+      Total                            1
+
+    > 1 failing row isn't counted, as a later row has the same serial and cavity.
+
+      First tests, before any repair. The failing ones are in first-test-failures.csv.
+
+      Tool   Tested  Failed  Repaired  Rate
+    > Total       0       0         0     -
+
+      The order of crimping was taken to be the order in which the serials were first tested.
+
+    """
+
+  expect_mail("--tool HAND --watch 2/3", file, text)
+}
+
+test "an unreadable row and a cut-off one are shown, whichever tool they name" with scenarios {
+  file = """
+    serial,connector,cavity,result,tool
+    H1,J1,3,FAIL,T12
+    H1,J2,1,OPEN,T9
+    H2,J1,3,FAIL,T12
+    H3,J1,3,FAIL,T1
+    """
+
+  text = """
+      Crimp faults in day.csv for T12: 2 rows read.
+
+      No tool is flagged.
+
+      Only the latest result of a retest counts. The failing rows are in failing-rows.csv.
+
+      Tool   Connector  Cavity  Failures
+      T12    J1         3              2
+      Total                            2
+
+      The order of crimping was taken to be the order in which the serials were first tested.
+
+    > 1 row couldn't be read, and may change the findings above. See unreadable-rows.csv.
+    > - Line 3, as the result isn't PASS or FAIL: H1,J2,1,OPEN,T9
+
+    > Line 5 has no line ending, so it may have been cut off, and may change the findings above.
+
+    """
+
+  expect_mail("--tool T12", file, text)
+}

@@ -17,6 +17,14 @@ test "a wrong address or relay is refused" with scenarios {
   })
 }
 
+test "--from alone isn't enough to send" with scenarios {
+  on_machine(() => {
+    write_file("day.csv", "serial,connector,cavity,tool,result\nH1,J1,3,T7,FAIL\n")
+    expect run_command("day.csv --from qe@plant.example")
+      == failure(2, "--to is needed, except with --dry-run")
+  })
+}
+
 test "--edit sends nothing if there's no editor" with scenarios {
   on_machine(() => {
     expect run_command("{send} --edit")
