@@ -1,7 +1,7 @@
 // Finds each serial and cavity's first test, which a repair can't hide.
 import ./results { Cavity, Row }
 import ./scope { rows_of }
-import ./tally { is_retested, standing_failures }
+import ./tally { is_retested, counted_failures }
 
 pub data FirstFailure { row: Row, is_repaired: Bool }
 
@@ -58,15 +58,15 @@ pub fn find(rows: [Row]) -> List<Row> {
   firsts
 }
 
-// The first tests that failed. `standing` has the failures that no later row retests, so a serial
+// The first tests that failed. `counted` has the failures that no later row retests, so a serial
 // and cavity that isn't among them passed in the end.
-pub fn failures(firsts: [Row], standing: [Row]) -> List<FirstFailure> {
+pub fn failures(firsts: [Row], counted: [Row]) -> List<FirstFailure> {
   claim result.map(failure => failure.row) == firsts.filter(row => row.has_failed)
   claim every failure in result {
-    failure.is_repaired == not has_test(standing, failure.row.serial, failure.row.cavity)
+    failure.is_repaired == not has_test(counted, failure.row.serial, failure.row.cavity)
   }
 
-  still_failing = Set.of(standing.map(row => (row.serial, row.cavity)))
+  still_failing = Set.of(counted.map(row => (row.serial, row.cavity)))
   firsts
     .filter(row => row.has_failed)
     .map(row => FirstFailure { row, is_repaired: not still_failing.has((row.serial, row.cavity)) })
@@ -91,14 +91,14 @@ pub spec fn ends_in_pass(rows: [Row], serial: Text, cavity: Cavity) -> Bool {
   }
 }
 
-// A cavity's last row is either a pass or a failure that stands.
-pub proof fn passes_or_stands(rows: [Row], serial: Text, cavity: Cavity) {
+// A cavity's last row is either a pass or a counted failure.
+pub proof fn passes_or_counts(rows: [Row], serial: Text, cavity: Cavity) {
   require has_test(rows, serial, cavity)
-  claim ends_in_pass(rows, serial, cavity) == not has_test(standing_failures(rows), serial, cavity)
+  claim ends_in_pass(rows, serial, cavity) == not has_test(counted_failures(rows), serial, cavity)
 
   last = rows.find_last_where(row => row.serial == serial and row.cavity == cavity) else return
   prove not is_retested(rows, last)
-  prove if rows[last].has_failed { standing_failures(rows).has(rows[last]) }
+  prove if rows[last].has_failed { counted_failures(rows).has(rows[last]) }
 }
 
 // Each tool with a first test has one row, whose counts are right, and they add up.

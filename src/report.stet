@@ -5,7 +5,7 @@ import ./results { Cavity, Results, Row }
 import ./scope { rows_of }
 import ./streaks { Streak, is_streak }
 import ./substrings
-import ./tally { Tally, replaced_failures, standing_failures }
+import ./tally { Tally, replaced_failures, counted_failures }
 import ./watch { Watch }
 import ./watch_list { Threshold }
 
@@ -26,7 +26,7 @@ pub type Report {
   streaks: List<Streak>,
   pub readonly watch: Watch?,  // It's none without `--watch`, or if no row could be read.
 }
-  claim @tally.failures == rows_of(standing_failures(@day.rows), @tool)
+  claim @tally.failures == rows_of(counted_failures(@day.rows), @tool)
   claim every streak: Streak {
     @streaks.has(streak) == is_streak(streak, @day.rows, @tally.failures)
   }
@@ -67,11 +67,9 @@ pub fn Report.new(
 }
 
 // The failures that no later row retests, by any tool, and that the report is about.
-pub spec fn Report.counted_failures(self) -> [Row] { rows_of(standing_failures(@day.rows), @tool) }
+pub spec fn Report.counted_failures(self) -> [Row] { rows_of(counted_failures(@day.rows), @tool) }
 
-pub spec fn Report.uncounted_failures(self) -> [Row] {
-  rows_of(replaced_failures(@day.rows), @tool)
-}
+pub spec fn Report.replaced_failures(self) -> [Row] { rows_of(replaced_failures(@day.rows), @tool) }
 
 // `--watch` never changes a flag, the failure table or the other sheets.
 pub proof fn watching_changes_nothing_else(
@@ -82,8 +80,8 @@ pub proof fn watching_changes_nothing_else(
 ) {
   claim Report.new(file_name, day, threshold, tool).flags()
     == Report.new(file_name, day, none, tool).flags()
-  claim Report.new(file_name, day, threshold, tool).summary_table()
-    == Report.new(file_name, day, none, tool).summary_table()
+  claim Report.new(file_name, day, threshold, tool).failure_table()
+    == Report.new(file_name, day, none, tool).failure_table()
   claim Report.new(file_name, day, threshold, tool).failures_sheet()
     == Report.new(file_name, day, none, tool).failures_sheet()
   claim Report.new(file_name, day, threshold, tool).unreadable_sheet()
@@ -95,7 +93,7 @@ fn Report.flagged_tools(self) -> Set<Text> {
     result.has(tool) == any streak: Streak {
       streak.tool == tool
         and (@tool is none or @tool == tool)
-        and is_streak(streak, @day.rows, standing_failures(@day.rows))
+        and is_streak(streak, @day.rows, counted_failures(@day.rows))
     }
   }
 
@@ -165,9 +163,9 @@ pub fn Report.subject(self) -> Text {
 
 pub fn Report.draft(self) -> Text {
   claim result.starts_with(@first_line())
-  claim result.contains(@flags()) and result.contains(@summary_table())
-  claim if @uncounted_failures().size > 0 {
-    result.contains(uncounted_line(@uncounted_failures().size))
+  claim result.contains(@flags()) and result.contains(@failure_table())
+  claim if @replaced_failures().size > 0 {
+    result.contains(replaced_line(@replaced_failures().size))
   }
 
   claim if @day.unreadable.size > 0 { result.contains(@unreadable_list()) }
@@ -178,10 +176,10 @@ pub fn Report.draft(self) -> Text {
 
   var paragraphs: List<Text> = [@first_line(), @flags()]
   if @watch is some(watched) { paragraphs.push(watched.list()) }
-  paragraphs.push(@summary_table())
-  if @uncounted_note() is some(note) { paragraphs.push(note) }
+  paragraphs.push(@failure_table())
+  if @replaced_paragraph() is some(paragraph) { paragraphs.push(paragraph) }
   if @watch is some(watched) { paragraphs.push(watched.tool_table()) }
-  paragraphs.push(order_note(@day.has_crimp_times))
+  paragraphs.push(order_paragraph(@day.has_crimp_times))
   if @has_unreadable_rows() { paragraphs.push(@unreadable_list()) }
   if @day.unfinished_line is some(line) { paragraphs.push(cut_warning(line)) }
 
@@ -247,7 +245,7 @@ fn Report.first_streaks(self) -> List<Streak> {
   firsts
 }
 
-fn Report.summary_table(self) -> Text {
+fn Report.failure_table(self) -> Text {
   claim if @counted_failures().size > 0 {
     result.ends_with(unicode.format_table(@table_rows(), table_alignments))
   } else {
@@ -290,9 +288,9 @@ fn Report.table_rows(self) -> List<List<Text>> {
 }
 
 // Rows can look like retests and not be, as when a spreadsheet has rounded their serials.
-fn Report.uncounted_note(self) -> Text? {
-  claim (result is none) == @uncounted_failures().is_empty()
-  claim if result is some(note) { note == uncounted_line(@uncounted_failures().size) }
+fn Report.replaced_paragraph(self) -> Text? {
+  claim (result is none) == @replaced_failures().is_empty()
+  claim if result is some(text) { text == replaced_line(@replaced_failures().size) }
 
   failing = @day.rows.count(row => row.has_failed and (@tool is none or @tool == row.tool))
   prove failing == rows_of(@day.rows, @tool).count(row => row.has_failed)
@@ -304,13 +302,13 @@ fn Report.uncounted_note(self) -> Text? {
   "{count.with_noun("failing row isn't", "failing rows aren't")} counted, as a later row has the same serial and cavity.\n"
 }
 
-spec fn uncounted_line(count: Int) -> [u8] {
+spec fn replaced_line(count: Int) -> [u8] {
   decimal_with_commas(count)
     + (if count == 1 { " failing row isn't" } else { " failing rows aren't" })
     + " counted, as a later row has the same serial and cavity.\n"
 }
 
-table order_note(has_crimp_times: Bool) -> Str {
+table order_paragraph(has_crimp_times: Bool) -> Str {
   true  => "The order of crimping comes from the file's crimp times.\n"
   false => "The order of crimping was taken to be the order in which the serials were first tested.\n"
 }

@@ -162,7 +162,7 @@ test "a report on one tool warns of a cut-off row, though it seems to be another
   expect Report.new("day.csv", day, tool: "T12").draft().contains("\nLine 3 has no line ending")
 }
 
-test "the failures that aren't counted are written like 1,200" {
+test "the number of replaced failures is written like 1,200" {
   expect report_of(List.filled(1201, "A,J1,3,T1,FAIL"[..]))
     .draft()
     .contains("\n\n1,200 failing rows aren't counted, as a later row")

@@ -1,17 +1,20 @@
 // Decides which failing rows count, and groups them by tool and cavity.
+//
+// The last row for a serial and cavity is its *latest*, whether it passed or failed. A failing row
+// is *counted* if it's the latest, and *replaced* if it isn't.
 import ./results { Cavity, Row }
 import ./scope { rows_of }
 
-// One line of the summary table.
+// One line of the failure table.
 pub data Group { tool: Text, cavity: Cavity, failure_count: Int }
 
 pub type Tally { pub readonly failures: List<Row>, pub readonly groups: List<Group> }
   claim summarizes(@groups, @failures)
 
 pub fn Tally.new(rows: [Row]) -> Tally {
-  claim result.failures == standing_failures(rows)
+  claim result.failures == counted_failures(rows)
 
-  failures = latest_failures(rows)
+  failures = find_counted_failures(rows)
   Tally { groups: group_failures(failures), failures }
 }
 
@@ -38,7 +41,7 @@ spec fn summarizes(groups: [Group], failures: [Row]) -> Bool {
 }
 
 // The failing rows that no later row retests, in the file's order.
-pub spec fn standing_failures(rows: [Row]) -> [Row] {
+pub spec fn counted_failures(rows: [Row]) -> [Row] {
   range_list(0, rows.size)
     .filter(at => rows[at].has_failed and not is_retested(rows, at))
     .map(at => rows[at])
@@ -53,7 +56,7 @@ pub spec fn replaced_failures(rows: [Row]) -> [Row] {
 
 // No failing row is left out of both lists, and none is in both.
 pub proof fn failures_add_up(rows: [Row], tool: Text?) {
-  claim rows_of(standing_failures(rows), tool).size + rows_of(replaced_failures(rows), tool).size
+  claim rows_of(counted_failures(rows), tool).size + rows_of(replaced_failures(rows), tool).size
     == rows_of(rows, tool).count(row => row.has_failed)
 
   failures_add_up_to(rows, tool, rows.size)
@@ -62,9 +65,9 @@ pub proof fn failures_add_up(rows: [Row], tool: Text?) {
 proof fn failures_add_up_to(rows: [Row], tool: Text?, end: Int) {
   require 0 <= end <= rows.size
 
-  spec standing = range_list(0, end).filter(at => rows[at].has_failed and not is_retested(rows, at))
+  spec counted = range_list(0, end).filter(at => rows[at].has_failed and not is_retested(rows, at))
   spec replaced = range_list(0, end).filter(at => rows[at].has_failed and is_retested(rows, at))
-  claim rows_of(standing.map(at => rows[at]), tool).size
+  claim rows_of(counted.map(at => rows[at]), tool).size
       + rows_of(replaced.map(at => rows[at]), tool).size
     == rows_of(rows[..end], tool).count(row => row.has_failed)
 
@@ -79,8 +82,8 @@ pub spec fn is_retested(rows: [Row], at: Int) -> Bool {
   }
 }
 
-fn latest_failures(rows: [Row]) -> List<Row> {
-  claim result == standing_failures(rows)
+fn find_counted_failures(rows: [Row]) -> List<Row> {
+  claim result == counted_failures(rows)
 
   latest = latest_indexes(rows)
   var failures = List<Row>()

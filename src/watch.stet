@@ -3,7 +3,7 @@ import unicode
 import ./first_tests { FirstFailure, ToolCounts, are_first_failures, are_tool_counts, first_rows }
 import ./results { Row }
 import ./scope { rows_of }
-import ./tally { standing_failures }
+import ./tally { counted_failures }
 import ./watch_list { Threshold, Watched, is_watch_list }
 
 pub const first_failures_sheet_name = "first-test-failures.csv"
@@ -30,20 +30,20 @@ pub spec fn Watch.is_only_about(self, tool: Text) -> Bool {
     and every counts in @tools { counts.tool == tool }
 }
 
-// `rows` and `standing` are the whole file's, even for one tool.
-pub fn Watch.new(rows: [Row], standing: [Row], threshold: Threshold, tool: Text? = none) -> Watch {
-  proved require standing == standing_failures(rows)
+// `rows` and `counted` are the whole file's, even for one tool.
+pub fn Watch.new(rows: [Row], counted: [Row], threshold: Threshold, tool: Text? = none) -> Watch {
+  proved require counted == counted_failures(rows)
   claim result.is_true_of(rows, tool) and result.threshold == threshold
   claim if tool is some(name) { result.is_only_about(name) }
 
   firsts = scope.narrow(first_tests.find(rows), tool)
-  failures = first_tests.failures(firsts, standing)
+  failures = first_tests.failures(firsts, counted)
   prove every failure in failures { firsts.has(failure.row) }
   prove every at in 0..failures.size {
     failures[at].is_repaired
       == first_tests.ends_in_pass(rows, failures[at].row.serial, failures[at].row.cavity)
   } by {
-    first_tests.passes_or_stands(rows, failures[at].row.serial, failures[at].row.cavity)
+    first_tests.passes_or_counts(rows, failures[at].row.serial, failures[at].row.cavity)
   }
 
   Watch {

@@ -41,7 +41,7 @@ test "another tool or cavity neither breaks a stretch nor adds to it" {
 test "each test goes by its own crimp time, and equal times by the file's order" {
   (time, is_listed) = each(("06:10", false), ("06:20", false), ("06:30", true), ("06:00", true))
   day = timed_day_of([
-    "X,J1,4,T1,PASS,2027-01-07 05:00",  // This would put X first in the order for flags.
+    "X,J1,4,T1,PASS,2027-01-07 05:00",  // Another cavity's earlier crimp doesn't move X.
     "B,J1,3,T1,FAIL,2027-01-07 06:30",
     "A,J1,3,T1,FAIL,2027-01-07 06:10",
     "X,J1,3,T1,PASS,2027-01-07 {time}",

@@ -99,11 +99,11 @@ def check(*shape, only=None):
 
     replaced = failure_count(
         row for row in rows if only in (None, row.tool) and latest[row[1:4]] is not row)
-    uncounted = (
+    replaced_paragraph = (
         f"{counted(replaced, 'failing row')} {'is' if replaced == 1 else 'are'}n't counted, "
         "as a later row has the same serial and cavity.\n\n")
     between = re.search(r"^(?:Total .*|No failures were counted\.)\n\n((?s:.*))The order of", body, re.M)
-    assert between[1] == (uncounted if replaced else ""), shape
+    assert between[1] == (replaced_paragraph if replaced else ""), shape
 
     flagged = [streak for streak in first_streaks(rows, all_failures) if only in (None, streak[0])]
     named = re.findall(r"^- (\w+): (\w+) cavity (\d+) failed on (\w+), (\w+) and (\w+)$", body, re.M)
