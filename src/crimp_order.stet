@@ -19,19 +19,24 @@ spec fn was_crimped_before(a: Row, b: Row) -> Bool {
 }
 
 // Where a serial goes in one cavity's order. Between equal times, the serial that the tool started
-// on first comes first, so `first_crimp` is the index of the tool's earliest crimp of any cavity.
-data Place { serial: Text, time: Moment, first_crimp: Int }
+// on first comes first, so `earliest_crimp` is the index of the tool's earliest crimp of any
+// cavity.
+data Place { serial: Text, time: Moment, earliest_crimp: Int }
 
 fn Place.is_before(self, other: Place) -> Bool {
-  @time < other.time or (@time == other.time and @first_crimp < other.first_crimp)
+  @time < other.time or (@time == other.time and @earliest_crimp < other.earliest_crimp)
 }
 
 // A serial goes by the tool's earliest crimp of this cavity on it, or else of any cavity. It has no
 // place if the tool never crimped it. `crimps` is sorted by time.
 spec fn place_of(crimps: [Row], tool: Text, cavity: Cavity, serial: Text) -> Place? {
-  first = try crimps.find_where(row => row.tool == tool and row.serial == serial)
+  earliest = try crimps.find_where(row => row.tool == tool and row.serial == serial)
   own = crimps.find_where(row => row.tool == tool and row.serial == serial and row.cavity == cavity)
-  Place { serial, time: crimps[own else first].crimped_at else Moment.epoch(), first_crimp: first }
+  Place {
+    serial,
+    time: crimps[own else earliest].crimped_at else Moment.epoch(),
+    earliest_crimp: earliest,
+  }
 }
 
 // Whether `next` comes after `serial` in this cavity's order, with none of the tool's between them.

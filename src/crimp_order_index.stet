@@ -1,30 +1,33 @@
 // Finds the next serial in a cavity's order, without searching all the crimps as `is_next` does.
 part of crimp_order
 
-type FirstCrimps = Map<(Text, Text), Int>  // by tool and serial
-type PlacesByCavity = Map<(Text, Cavity), Map<Text, Place>>
+type EarliestCrimps = Map<(Text, Text), Int>            // by tool and serial
+type OwnPlaces = Map<(Text, Cavity), Map<Text, Place>>  // by tool and cavity, and then by serial
 
-// A list of all the tool's serials for each cavity would take too long to make. So a cavity has
-// just the serials that it was crimped on, and the others are looked up in the tool's list.
+// A list of all the tool's serials for each cavity would take too long to make. So a cavity has an
+// *own place* just for each serial that it was crimped on. Any other serial has its *fallback
+// place*, which is the same for all the tool's cavities, and so is kept once.
 pub type CrimpOrder {
-  pub readonly crimps: List<Row>,
-  first_crimps: FirstCrimps,
-  by_tool: Map<Text, List<Place>>,
-  by_cavity: PlacesByCavity,
+  pub readonly crimps: List<Row>,  // sorted by time
+  earliest_crimps: EarliestCrimps,
+  fallback_places: Map<Text, List<Place>>,  // by tool, in order
+  own_places: OwnPlaces,
 }
-  claim every tool: Text { are_first_places(@by_tool.get(tool) else [], @crimps, tool) }
-  claim are_own_places(@by_cavity, @crimps)
-  claim are_first_crimps(@first_crimps, @crimps)
+  claim every tool: Text {
+    are_fallback_places(@fallback_places.get(tool) else [], @crimps, tool)
+  }
+  claim are_own_places(@own_places, @crimps)
+  claim are_earliest_crimps(@earliest_crimps, @crimps)
 
 pub fn CrimpOrder.new(rows: [Row]) -> CrimpOrder {
   claim result.crimps == sorted_by_crimp_time(rows)
 
   crimps = sorted_by_crimp_time(rows)
-  first_crimps = find_first_crimps(crimps)
+  earliest_crimps = find_earliest_crimps(crimps)
   CrimpOrder {
-    by_tool: places_by_tool(crimps, first_crimps),
-    by_cavity: places_by_cavity(crimps, first_crimps),
-    first_crimps,
+    fallback_places: find_fallback_places(crimps, earliest_crimps),
+    own_places: find_own_places(crimps, earliest_crimps),
+    earliest_crimps,
     crimps,
   }
 }
@@ -48,11 +51,12 @@ pub fn CrimpOrder.links(
 
   // The tool crimped this cavity on some serial, so both lookups find their keys.
   spec known = serials.keys()[0]
-  prove own_place(@by_cavity, tool, cavity, known) is not none
-  prove first_place(@crimps, tool, known) is some(place) and (@by_tool.get(tool) else []).has(place)
+  prove own_place(@own_places, tool, cavity, known) is not none
+  prove fallback_place(@crimps, tool, known) is some(place)
+    and (@fallback_places.get(tool) else []).has(place)
 
-  own = @by_cavity[(tool, cavity)]
-  firsts = @by_tool[tool]
+  own = @own_places[(tool, cavity)]
+  fallbacks = @fallback_places[tool]
   places = in_order(own)
   prove is_own_order(places, @crimps, tool, cavity)
 
@@ -70,10 +74,12 @@ pub fn CrimpOrder.links(
       }
     }
 
-    proof neighbors(@crimps, tool, cavity, firsts, places, at)
+    proof neighbors(@crimps, tool, cavity, fallbacks, places, at)
     from = places[at - 1]
     to = places[at]
-    if serials.has(from.serial) and serials.has(to.serial) and is_unbroken(firsts, own, from, to) {
+    if serials.has(from.serial)
+        and serials.has(to.serial)
+        and is_unbroken(fallbacks, own, from, to) {
       links[from.serial] = to.serial
     }
   }
@@ -97,67 +103,69 @@ pub fn CrimpOrder.rank(self, tool: Text, serial: Text) -> (Int, Int) {
   proved require any row in @crimps { row.tool == tool and row.serial == serial }
   claim never panics
 
-  prove first_place(@crimps, tool, serial) is some(place)
-    and (@by_tool.get(tool) else []).has(place)
+  prove fallback_place(@crimps, tool, serial) is some(place)
+    and (@fallback_places.get(tool) else []).has(place)
 
-  (@by_tool[tool][0].first_crimp, @first_crimps[(tool, serial)])
+  (@fallback_places[tool][0].earliest_crimp, @earliest_crimps[(tool, serial)])
 }
 
 fn in_order(own: Map<Text, Place>) -> List<Place> {
   proved require every serial, place in own { place.serial == serial }
   proved require every a, place in own, b, other in own {
-    a == b or place.first_crimp != other.first_crimp
+    a == b or place.earliest_crimp != other.earliest_crimp
   }
 
   claim is_ascending(result)
   claim every place: Place { result.has(place) == (own.get(place.serial) == place) }
 
   var places = own.values()
-  places.sort_by(place => (place.time, place.first_crimp))
+  places.sort_by(place => (place.time, place.earliest_crimp))
   places
 }
 
 // Whether no serial without the cavity comes between two places in its order.
-fn is_unbroken(firsts: [Place], own: Map<Text, Place>, from: Place, to: Place) -> Bool {
-  proved require is_ascending(firsts)
-  claim result == every place in firsts {
+fn is_unbroken(fallbacks: [Place], own: Map<Text, Place>, from: Place, to: Place) -> Bool {
+  proved require is_ascending(fallbacks)
+  claim result == every place in fallbacks {
     own.has(place.serial) or not (from.is_before(place) and place.is_before(to))
   }
 
-  later = firsts[firsts.partition_point(place => not from.is_before(place))..]
+  later = fallbacks[fallbacks.partition_point(place => not from.is_before(place))..]
   later[..later.partition_point(place => place.is_before(to))].all(place => own.has(place.serial))
 }
 
-fn find_first_crimps(crimps: [Row]) -> FirstCrimps {
-  claim are_first_crimps(result, crimps)
+fn find_earliest_crimps(crimps: [Row]) -> EarliestCrimps {
+  claim are_earliest_crimps(result, crimps)
 
-  var firsts = Map<(Text, Text), Int>()
-  for at, row in crimps { _ = firsts.get_or_insert((row.tool, row.serial), at) }
+  var earliest_crimps = Map<(Text, Text), Int>()
+  for at, row in crimps {
+    _ = earliest_crimps.get_or_insert((row.tool, row.serial), at)
+  }
 
-  firsts
+  earliest_crimps
 }
 
-fn places_by_tool(crimps: [Row], first_crimps: FirstCrimps) -> Map<Text, List<Place>> {
-  proved require crimps.sorted(was_crimped_before), are_first_crimps(first_crimps, crimps)
-  claim every tool: Text { are_first_places(result.get(tool) else [], crimps, tool) }
+fn find_fallback_places(crimps: [Row], earliest_crimps: EarliestCrimps) -> Map<Text, List<Place>> {
+  proved require crimps.sorted(was_crimped_before), are_earliest_crimps(earliest_crimps, crimps)
+  claim every tool: Text { are_fallback_places(result.get(tool) else [], crimps, tool) }
 
   var by_tool = Map<Text, List<Place>>()
   for at, row in crimps {
     invariant every tool: Text { is_ascending(by_tool.get(tool) else []) }
     invariant every tool: Text, place: Place {
       (by_tool.get(tool) else []).has(place)
-        == (first_place(crimps, tool, place.serial) == place and place.first_crimp < at)
+        == (fallback_place(crimps, tool, place.serial) == place and place.earliest_crimp < at)
     }
 
-    if first_crimps[(row.tool, row.serial)] != at { continue }
+    if earliest_crimps[(row.tool, row.serial)] != at { continue }
     by_tool.get_or_insert(row.tool, []).push(place_at(row, at))
   }
 
   by_tool
 }
 
-fn places_by_cavity(crimps: [Row], first_crimps: FirstCrimps) -> PlacesByCavity {
-  proved require are_first_crimps(first_crimps, crimps)
+fn find_own_places(crimps: [Row], earliest_crimps: EarliestCrimps) -> OwnPlaces {
+  proved require are_earliest_crimps(earliest_crimps, crimps)
   claim are_own_places(result, crimps)
 
   var by_cavity = Map<(Text, Cavity), Map<Text, Place>>()
@@ -173,12 +181,12 @@ fn places_by_cavity(crimps: [Row], first_crimps: FirstCrimps) -> PlacesByCavity 
 
     edit own = by_cavity.get_or_insert((row.tool, row.cavity), Map())
     if own.has(row.serial) { continue }
-    own[row.serial] = place_at(row, first_crimps[(row.tool, row.serial)])
+    own[row.serial] = place_at(row, earliest_crimps[(row.tool, row.serial)])
   }
 
   by_cavity
 }
 
-fn place_at(row: Row, first_crimp: Int) -> Place {
-  Place { serial: row.serial, time: row.crimped_at else Moment.epoch(), first_crimp }
+fn place_at(row: Row, earliest_crimp: Int) -> Place {
+  Place { serial: row.serial, time: row.crimped_at else Moment.epoch(), earliest_crimp }
 }

@@ -2,21 +2,21 @@
 part of crimp_order
 
 // A serial's place in the order of any cavity that the tool didn't crimp on it.
-spec fn first_place(crimps: [Row], tool: Text, serial: Text) -> Place? {
-  first = try crimps.find_where(row => row.tool == tool and row.serial == serial)
-  Place { serial, time: crimps[first].crimped_at else Moment.epoch(), first_crimp: first }
+spec fn fallback_place(crimps: [Row], tool: Text, serial: Text) -> Place? {
+  earliest = try crimps.find_where(row => row.tool == tool and row.serial == serial)
+  Place { serial, time: crimps[earliest].crimped_at else Moment.epoch(), earliest_crimp: earliest }
 }
 
-spec fn are_first_crimps(firsts: FirstCrimps, crimps: [Row]) -> Bool {
+spec fn are_earliest_crimps(earliest_crimps: EarliestCrimps, crimps: [Row]) -> Bool {
   every tool: Text, serial: Text {
-    firsts.get((tool, serial))
+    earliest_crimps.get((tool, serial))
       == crimps.find_where(row => row.tool == tool and row.serial == serial)
   }
 }
 
-spec fn are_first_places(places: [Place], crimps: [Row], tool: Text) -> Bool {
+spec fn are_fallback_places(places: [Place], crimps: [Row], tool: Text) -> Bool {
   is_ascending(places) and every place: Place {
-    places.has(place) == (first_place(crimps, tool, place.serial) == place)
+    places.has(place) == (fallback_place(crimps, tool, place.serial) == place)
   }
 }
 
@@ -24,7 +24,7 @@ spec fn is_ascending(places: [Place]) -> Bool {
   every i in 0..places.size, j in 0..i { places[j].is_before(places[i]) }
 }
 
-spec fn are_own_places(by_cavity: PlacesByCavity, crimps: [Row]) -> Bool {
+spec fn are_own_places(by_cavity: OwnPlaces, crimps: [Row]) -> Bool {
   every tool: Text, cavity: Cavity, serial: Text {
     own_place(by_cavity, tool, cavity, serial)
       == if was_crimped(crimps, tool, cavity, serial) {
@@ -35,7 +35,7 @@ spec fn are_own_places(by_cavity: PlacesByCavity, crimps: [Row]) -> Bool {
   }
 }
 
-spec fn own_place(by_cavity: PlacesByCavity, tool: Text, cavity: Cavity, serial: Text) -> Place? {
+spec fn own_place(by_cavity: OwnPlaces, tool: Text, cavity: Cavity, serial: Text) -> Place? {
   own = try by_cavity.get((tool, cavity))
   own.get(serial)
 }
@@ -53,14 +53,14 @@ proof fn neighbors(
   crimps: [Row],
   tool: Text,
   cavity: Cavity,
-  firsts: [Place],
+  fallbacks: [Place],
   places: [Place],
   at: Int,
 ) {
-  require are_first_places(firsts, crimps, tool), is_own_order(places, crimps, tool, cavity)
+  require are_fallback_places(fallbacks, crimps, tool), is_own_order(places, crimps, tool, cavity)
   require 1 <= at < places.size
   claim is_next(crimps, tool, cavity, places[at - 1].serial, places[at].serial)
-    == every place in firsts {
+    == every place in fallbacks {
       was_crimped(crimps, tool, cavity, place.serial)
         or not (places[at - 1].is_before(place) and place.is_before(places[at]))
     }
@@ -75,12 +75,12 @@ proof fn neighbors(
         and if was_crimped(crimps, tool, cavity, serial) {
           places.has(place)
         } else {
-          firsts.has(place)
+          fallbacks.has(place)
         }
     }
   }
 
-  prove every place in firsts {
+  prove every place in fallbacks {
     was_crimped(crimps, tool, cavity, place.serial)
       or place_of(crimps, tool, cavity, place.serial) == place
   }

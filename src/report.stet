@@ -235,14 +235,14 @@ fn Report.first_streaks(self) -> List<Streak> {
     any first in result { first.tool == streak.tool and first.cavity == streak.cavity }
   }
 
-  var firsts = List<Streak>(), seen = Set<(Text, Cavity)>()
+  var shown = List<Streak>(), seen = Set<(Text, Cavity)>()
   for streak in @streaks {
     if seen.has((streak.tool, streak.cavity)) { continue }
     seen.add((streak.tool, streak.cavity))
-    firsts.push(streak)
+    shown.push(streak)
   }
 
-  firsts
+  shown
 }
 
 fn Report.failure_table(self) -> Text {
