@@ -8,8 +8,7 @@ type OwnPlaces = Map<(Text, Cavity), Map<Text, Place>>  // by tool and cavity, a
 // *own place* just for each serial that it was crimped on. Any other serial has its *fallback
 // place*, which is the same for all the tool's cavities, and so is kept once.
 pub type CrimpOrder {
-  pub readonly crimps: List<Row>,  // sorted by time
-  earliest_crimps: EarliestCrimps,
+  pub readonly crimps: List<Row>,           // sorted by time
   fallback_places: Map<Text, List<Place>>,  // by tool, in order
   own_places: OwnPlaces,
 }
@@ -17,7 +16,6 @@ pub type CrimpOrder {
     are_fallback_places(@fallback_places.get(tool) else [], @crimps, tool)
   }
   claim are_own_places(@own_places, @crimps)
-  claim are_earliest_crimps(@earliest_crimps, @crimps)
 
 pub fn CrimpOrder.new(rows: [Row]) -> CrimpOrder {
   claim result.crimps == sorted_by_crimp_time(rows)
@@ -27,21 +25,15 @@ pub fn CrimpOrder.new(rows: [Row]) -> CrimpOrder {
   CrimpOrder {
     fallback_places: find_fallback_places(crimps, earliest_crimps),
     own_places: find_own_places(crimps, earliest_crimps),
-    earliest_crimps,
     crimps,
   }
 }
 
 // Maps each of `serials` to the next in the cavity's order, if that's one of them too. The map is
 // in that order.
-pub fn CrimpOrder.links(
-  self,
-  tool: Text,
-  cavity: Cavity,
-  serials: Map<Text, Int>,
-) -> Map<Text, Text> {
+pub fn CrimpOrder.links(self, tool: Text, cavity: Cavity, serials: Set<Text>) -> Map<Text, Text> {
   proved require serials.size > 0
-  proved require every serial, _ in serials { was_crimped(@crimps, tool, cavity, serial) }
+  proved require every serial in serials { was_crimped(@crimps, tool, cavity, serial) }
   claim every serial: Text, next: Text {
     (result.get(serial) == next)
       == (serials.has(serial)
@@ -97,16 +89,25 @@ pub fn CrimpOrder.links(
   links
 }
 
-// A key to list findings by. The tool that started first comes first, and then the serial that it
-// started on first.
-pub fn CrimpOrder.rank(self, tool: Text, serial: Text) -> (Int, Int) {
-  proved require any row in @crimps { row.tool == tool and row.serial == serial }
+// The index in `crimps` of the earliest crimp by this row's tool.
+pub fn CrimpOrder.tool_start(self, row: Row) -> Int {
+  proved require @crimps.has(row)
   claim never panics
 
-  prove fallback_place(@crimps, tool, serial) is some(place)
-    and (@fallback_places.get(tool) else []).has(place)
+  prove fallback_place(@crimps, row.tool, row.serial) is some(place)
+    and (@fallback_places.get(row.tool) else []).has(place)
 
-  (@fallback_places[tool][0].earliest_crimp, @earliest_crimps[(tool, serial)])
+  @fallback_places[row.tool][0].earliest_crimp
+}
+
+// The index in `crimps` of that tool's earliest crimp, of any cavity, on this row's serial.
+pub fn CrimpOrder.serial_start(self, row: Row) -> Int {
+  proved require @crimps.has(row)
+  claim never panics
+
+  prove own_place(@own_places, row.tool, row.cavity, row.serial) is not none
+
+  @own_places[(row.tool, row.cavity)][row.serial].earliest_crimp
 }
 
 fn in_order(own: Map<Text, Place>) -> List<Place> {

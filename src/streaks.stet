@@ -1,15 +1,12 @@
 // Finds the cavities that failed on three consecutive serials of one tool, which flag that tool.
 import ./crimp_order { CrimpOrder, is_next, sorted_by_crimp_time }
+import ./flag_order
 import ./results { Cavity, Row }
 
 pub data Streak { tool: Text, cavity: Cavity, first: Text, second: Text, third: Text }
 
-// By tool and cavity, each serial that it failed on, with that failure's line.
-type FailedSerials = Map<(Text, Cavity), Map<Text, Int>>
-
 // `rows` has to include the passes, and the results that a retest replaced, since their serials
-// went through the tool too. `failures` has just the ones that count. A cavity's streaks come
-// together, in its own order.
+// went through the tool too. `failures` has just the counted ones.
 pub fn find(rows: [Row], failures: [Row]) -> List<Streak> {
   proved require every row in failures { rows.has(row) }
   claim every streak: Streak { result.has(streak) == is_streak(streak, rows, failures) }
@@ -21,22 +18,17 @@ pub fn find(rows: [Row], failures: [Row]) -> List<Streak> {
 
   order = CrimpOrder.new(rows)
   failed = failed_serials(failures)
-  var streaks = List<Streak>(), ranks = Map<(Text, Cavity), ((Int, Int), Int)>()
-  for (tool, cavity), lines in failed {
+  var streaks = List<Streak>()
+  for (tool, cavity), serials in failed {
     invariant every streak: Streak {
       streaks.has(streak)
         == (not _rest.has((streak.tool, streak.cavity)) and is_streak(streak, rows, failures))
     }
 
-    invariant every streak in streaks { ranks.has((streak.tool, streak.cavity)) }
-
-    found = streaks_of(tool, cavity, order.links(tool, cavity, lines))
-    Streak { first, .. } = found.first() else continue
-    ranks[(tool, cavity)] = (order.rank(tool, first), lines[first])
-    streaks.append(found)
+    streaks.append(streaks_of(tool, cavity, order.links(tool, cavity, serials)))
   }
 
-  streaks.sort_by(streak => ranks[(streak.tool, streak.cavity)])
+  flag_order.sort(edit streaks, order, failures)
   streaks
 }
 
@@ -50,28 +42,30 @@ pub spec fn is_streak(streak: Streak, rows: [Row], failures: [Row]) -> Bool {
     and failed_on(failures, streak.tool, streak.cavity, streak.third)
 }
 
-spec fn failed_on(failures: [Row], tool: Text, cavity: Cavity, serial: Text) -> Bool {
+pub spec fn failed_on(failures: [Row], tool: Text, cavity: Cavity, serial: Text) -> Bool {
   any row in failures {
     row.tool == tool and row.cavity == cavity and row.serial == serial
   }
 }
 
-fn failed_serials(failures: [Row]) -> FailedSerials {
+// By tool and cavity, the serials that it failed on.
+fn failed_serials(failures: [Row]) -> Map<(Text, Cavity), Set<Text>> {
   claim every tool: Text, cavity: Cavity, serial: Text {
-    (result.get((tool, cavity)) is some(lines) and lines.has(serial))
+    (result.get((tool, cavity)) is some(serials) and serials.has(serial))
       == failed_on(failures, tool, cavity, serial)
   }
 
-  claim every _, lines in result { lines.size > 0 }
+  claim every _, serials in result { serials.size > 0 }
 
-  var failed = Map<(Text, Cavity), Map<Text, Int>>()
+  var failed = Map<(Text, Cavity), Set<Text>>()
   for row in failures {
-    failed.get_or_insert((row.tool, row.cavity), Map())[row.serial] = row.line
+    failed.get_or_insert((row.tool, row.cavity), Set()).add(row.serial)
   }
 
   failed
 }
 
+// Two links in a row make a streak.
 fn streaks_of(tool: Text, cavity: Cavity, links: Map<Text, Text>) -> List<Streak> {
   claim every streak: Streak {
     result.has(streak)
