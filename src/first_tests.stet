@@ -1,7 +1,7 @@
 // Finds each serial and cavity's first test, which a repair can't hide.
 import ./results { Cavity, Row }
 import ./scope { rows_of }
-import ./tally { is_retested, counted_failures }
+import ./tally { counted_failures, is_retested }
 
 pub data FirstFailure { row: Row, is_repaired: Bool }
 

@@ -1,12 +1,12 @@
 import ./samples { day_of, timed_day_of }
-import ./tally { Tally }
+import ./tally { find_counted_failures }
 
 fn first_lines(day: results.Results) -> List<Int> { find(day.rows).map(row => row.line) }
 
 // The line of each failed first test, and whether it was repaired.
 fn repairs(rows: [Str]) -> List<(Int, Bool)> {
   day = day_of(rows)
-  failures(find(day.rows), Tally.new(day.rows).failures)
+  failures(find(day.rows), find_counted_failures(day.rows))
     .map(failure => (failure.row.line, failure.is_repaired))
 }
 
@@ -42,7 +42,7 @@ test "a failure on a retest isn't a failed first test" {
 fn counts_for(rows: [Text]) -> List<ToolCounts> {
   day = day_of(rows.map(row => row[..]))
   firsts = find(day.rows)
-  count_by_tool(firsts, failures(firsts, Tally.new(day.rows).failures))
+  count_by_tool(firsts, failures(firsts, find_counted_failures(day.rows)))
 }
 
 test "a repair counts for the tool of the first test, and a tool with only retests has no row" {

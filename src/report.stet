@@ -5,7 +5,7 @@ import ./results { Cavity, Results, Row }
 import ./scope { rows_of }
 import ./streaks { Streak, is_streak }
 import ./substrings
-import ./tally { Tally, replaced_failures, counted_failures }
+import ./tally { Tally, counted_failures, find_counted_failures, replaced_failures }
 import ./watch { Watch }
 import ./watch_list { Threshold }
 
@@ -26,7 +26,7 @@ pub type Report {
   streaks: List<Streak>,
   pub readonly watch: Watch?,  // It's none without `--watch`, or if no row could be read.
 }
-  claim @tally.failures == rows_of(counted_failures(@day.rows), @tool)
+  claim @tally.is_true_of(@day.rows, @tool)
   claim every streak: Streak {
     @streaks.has(streak) == is_streak(streak, @day.rows, @tally.failures)
   }
@@ -48,14 +48,14 @@ pub fn Report.new(
   claim result.day == old day and result.tool == tool
   claim result.watch?.threshold == if result.day.rows.is_empty() { none } else { threshold }
 
-  whole_day = Tally.new(day.rows)
+  counted = find_counted_failures(day.rows)
   watched: Watch? = if threshold is some(given) and not day.rows.is_empty() {
-    Watch.new(day.rows, whole_day.failures, given, tool)
+    Watch.new(day.rows, counted, given, tool)
   } else {
     none
   }
 
-  tally = whole_day.narrow(tool)
+  tally = Tally.new(day.rows, counted, tool)
   Report {
     file_name: printf.replace_control_chars(file_name),
     streaks: streaks.find(day.rows, tally.failures),
@@ -177,7 +177,7 @@ pub fn Report.draft(self) -> Text {
   var paragraphs: List<Text> = [@first_line(), @flags()]
   if @watch is some(watched) { paragraphs.push(watched.list()) }
   paragraphs.push(@failure_table())
-  if @replaced_paragraph() is some(paragraph) { paragraphs.push(paragraph) }
+  if replaced_paragraph(@tally.replaced_count) is some(paragraph) { paragraphs.push(paragraph) }
   if @watch is some(watched) { paragraphs.push(watched.tool_table()) }
   paragraphs.push(order_paragraph(@day.has_crimp_times))
   if @has_unreadable_rows() { paragraphs.push(@unreadable_list()) }
@@ -193,8 +193,7 @@ pub fn Report.draft(self) -> Text {
 fn Report.first_line(self) -> Text {
   claim result == "{@title()}: {rows_of(@day.rows, @tool).size.with_noun("row")} read.\n"
 
-  rows_read = @day.rows.count(row => @tool is none or @tool == row.tool)
-  "{@title()}: {rows_read.with_noun("row")} read.\n"
+  "{@title()}: {@tally.row_count.with_noun("row")} read.\n"
 }
 
 // Names each flagged tool, with the first streak of each cavity that flags it.
@@ -288,15 +287,10 @@ fn Report.table_rows(self) -> List<List<Text>> {
 }
 
 // Rows can look like retests and not be, as when a spreadsheet has rounded their serials.
-fn Report.replaced_paragraph(self) -> Text? {
-  claim (result is none) == @replaced_failures().is_empty()
-  claim if result is some(text) { text == replaced_line(@replaced_failures().size) }
+fn replaced_paragraph(count: Int) -> Text? {
+  claim (result is none) == (count == 0)
+  claim if result is some(text) { text == replaced_line(count) }
 
-  failing = @day.rows.count(row => row.has_failed and (@tool is none or @tool == row.tool))
-  prove failing == rows_of(@day.rows, @tool).count(row => row.has_failed)
-  proof tally.failures_add_up(@day.rows, @tool)
-
-  count = failing - @tally.failures.size
   if count == 0 { return none }
 
   "{count.with_noun("failing row isn't", "failing rows aren't")} counted, as a later row has the same serial and cavity.\n"

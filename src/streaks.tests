@@ -1,8 +1,8 @@
 import ./samples { day_of, timed_day_of }
-import ./tally { Tally }
+import ./tally { find_counted_failures }
 
 fn streaks_in(day: results.Results) -> List<Text> {
-  find(day.rows, Tally.new(day.rows).failures).map(
+  find(day.rows, find_counted_failures(day.rows)).map(
     streak => "{streak.tool} {streak.cavity.connector}-{streak.cavity.position} {streak.first} {streak.second} {streak.third}"
   )
 }

@@ -8,23 +8,37 @@ import ./scope { rows_of }
 // One line of the failure table.
 pub data Group { tool: Text, cavity: Cavity, failure_count: Int }
 
-pub type Tally { pub readonly failures: List<Row>, pub readonly groups: List<Group> }
+// The numbers in a report, which are of one tool's rows if it has `--tool`.
+pub type Tally {
+  pub readonly row_count: Int,
+  pub readonly failures: List<Row>,  // the counted ones
+  pub readonly replaced_count: Int,
+  pub readonly groups: List<Group>,
+}
   claim summarizes(@groups, @failures)
 
-pub fn Tally.new(rows: [Row]) -> Tally {
-  claim result.failures == counted_failures(rows)
-
-  failures = find_counted_failures(rows)
-  Tally { groups: group_failures(failures), failures }
+pub spec fn Tally.is_true_of(self, rows: [Row], tool: Text?) -> Bool {
+  @row_count == rows_of(rows, tool).size
+    and @failures == rows_of(counted_failures(rows), tool)
+    and @replaced_count == rows_of(replaced_failures(rows), tool).size
 }
 
-pub fn Tally.narrow(take self, tool: Text?) -> Tally {
-  claim result.failures == rows_of(old @failures, tool)
+// `rows` and `counted` are the whole file's, even for one tool.
+pub fn Tally.new(rows: [Row], take counted: List<Row>, tool: Text? = none) -> Tally {
+  proved require counted == counted_failures(rows)
+  claim result.is_true_of(rows, tool)
 
-  if tool is none { return self }
+  counted.retain(row => scope.includes(tool, row))
+  failing_count = rows.count(row => row.has_failed and scope.includes(tool, row))
+  prove failing_count == rows_of(rows, tool).count(row => row.has_failed)
+  proof failures_add_up(rows, tool)
 
-  failures = scope.narrow(take @failures, tool)
-  Tally { groups: group_failures(failures), failures }
+  Tally {
+    row_count: rows.count(row => scope.includes(tool, row)),
+    replaced_count: failing_count - counted.size,
+    groups: group_failures(counted),
+    failures: counted,
+  }
 }
 
 // The counts add up, each is right for its tool and cavity, and every failure has a group.
@@ -82,7 +96,7 @@ pub spec fn is_retested(rows: [Row], at: Int) -> Bool {
   }
 }
 
-fn find_counted_failures(rows: [Row]) -> List<Row> {
+pub fn find_counted_failures(rows: [Row]) -> List<Row> {
   claim result == counted_failures(rows)
 
   latest = latest_indexes(rows)

@@ -1,7 +1,7 @@
 import ./samples { day_of }
 
 fn counted_lines(rows: [Str]) -> List<Int> {
-  Tally.new(day_of(rows).rows).failures.map(row => row.line)
+  find_counted_failures(day_of(rows).rows).map(row => row.line)
 }
 
 test "only the latest result of a retested serial counts" {
@@ -33,8 +33,19 @@ test "failures are grouped by tool and cavity, with the worst first" {
     "S3,J1,8,T2,PASS",
   ])
 
-  described = Tally.new(day.rows).groups.map(
+  described = Tally.new(day.rows, find_counted_failures(day.rows)).groups.map(
     group => "{group.tool} {group.cavity.connector} {group.cavity.position}: {group.failure_count}"
   )
   expect described == ["T2 J1 9: 2", "T1 J1 9: 1", "T1 J1 10: 1", "T1 J2 9: 1"]
+}
+
+test "a tally of one tool has its rows, and its failures that any tool replaced" {
+  (tool, expected) =
+    each<(Text?, (Int, Int, Int))>((none, (5, 2, 2)), ("T1", (3, 1, 2)), ("T2", (2, 1, 0)))
+
+  day = day_of([
+    "A,J1,3,T1,FAIL", "B,J1,3,T1,FAIL", "C,J1,3,T1,FAIL", "A,J1,3,T2,PASS", "B,J1,3,T2,FAIL",
+  ])
+  tally = Tally.new(day.rows, find_counted_failures(day.rows), tool)
+  expect (tally.row_count, tally.failures.size, tally.replaced_count) == expected
 }

@@ -36,7 +36,10 @@ pub fn Watch.new(rows: [Row], counted: [Row], threshold: Threshold, tool: Text? 
   claim result.is_true_of(rows, tool) and result.threshold == threshold
   claim if tool is some(name) { result.is_only_about(name) }
 
-  firsts = scope.narrow(first_tests.find(rows), tool)
+  var firsts = first_tests.find(rows)
+  firsts.retain(row => scope.includes(tool, row))
+  prove firsts == rows_of(first_rows(rows), tool)
+
   failures = first_tests.failures(firsts, counted)
   prove every failure in failures { firsts.has(failure.row) }
   prove every at in 0..failures.size {

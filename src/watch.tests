@@ -1,9 +1,9 @@
 import ./samples { day_of }
-import ./tally { Tally }
+import ./tally { find_counted_failures }
 
 fn watch_of(rows: [Text], failures: Int = 2, tests: Int = 2) -> Watch {
   day = day_of(rows.map(row => row[..]))
-  Watch.new(day.rows, Tally.new(day.rows).failures, Threshold { failures, tests })
+  Watch.new(day.rows, find_counted_failures(day.rows), Threshold { failures, tests })
 }
 
 test "a cavity is listed though each failure was repaired" {
@@ -47,7 +47,7 @@ test "a rate has two decimals, with halves rounded up" {
 
 fn watch_for(tool: Text, rows: [Str]) -> Watch {
   day = day_of(rows)
-  Watch.new(day.rows, Tally.new(day.rows).failures, Threshold { failures: 2, tests: 2 }, tool)
+  Watch.new(day.rows, find_counted_failures(day.rows), Threshold { failures: 2, tests: 2 }, tool)
 }
 
 test "one tool's first tests and repairs are still found in the whole file" {
