@@ -49,10 +49,10 @@ claim before mail.send(_, sent, _) {
           )
         })
         and if options.add_notes {
-          notes.keeps_lines(sent.text, report.draft())
-            and notes.are_undamaged(sent.text, report.draft())
+          notes.keeps_lines(report.draft(), sent.text)
+            and notes.are_undamaged(report.draft(), sent.text)
             and any user.any_editor(_, _, _) returned :saved(edited) {
-              notes.keeps_notes(sent.text, edited)
+              notes.keeps_notes(edited, sent.text)
             }
         } else {
           sent.text == report.draft()
@@ -149,13 +149,11 @@ fn open_editor(text: Str) -> Text {
   }
 }
 
-const encoding_advice = "save the draft as UTF-8, with no \u{fffd} in your notes"
-
 // Returns the mail's text. It's printed first, so that the notes survive if it's refused here or by
 // the relay.
 fn prepare_body(draft: Str, add_notes: Bool) -> Text {
   claim if succeeds {
-    if add_notes { notes.check(draft, result) is :has_notes } else { result == draft }
+    if add_notes { notes.check(draft, result).is_empty() } else { result == draft }
   }
 
   if not add_notes {
@@ -169,17 +167,12 @@ fn prepare_body(draft: Str, add_notes: Bool) -> Text {
     fail failure
   }
 
-  match notes.check(draft, body) {
-    :has_notes => body
-    // This is also what happens when an editor returns before its window is closed.
-    :no_notes => fail Failure.not_sent("no notes were added. To send it as it is, leave out --edit")
-    :damaged_note => fail Failure.not_sent(encoding_advice)
-    :lost_line(line) => {
-      // Saving in another encoding can change the report's lines as well as the notes.
-      advice = if notes.has_damage(draft, body) { "{encoding_advice}. Also, " } else { "" }
-      fail Failure.not_sent("{advice}this line of the report was changed or removed: {line}")
-    }
+  problems = notes.check(draft, body)
+  if not problems.is_empty() {
+    fail Failure.not_sent(problems.map(problem => problem.message()).join(". Also, "))
   }
+
+  body
 }
 
 fn run(options: Options) {
@@ -191,8 +184,8 @@ fn run(options: Options) {
   // However the run ends, the engineer gets back what the editor saved.
   claim after user.any_editor(_, _, _) returned outcome {
     if outcome is :saved(edited) {
-      any io.write_stdout(text) returned _ { notes.keeps_notes(text, edited) }
-        or any Stderr.write(text) returned _ { notes.keeps_notes(text, edited) }
+      any io.write_stdout(text) returned _ { notes.keeps_notes(edited, text) }
+        or any Stderr.write(text) returned _ { notes.keeps_notes(edited, text) }
     }
   }
 

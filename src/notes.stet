@@ -1,4 +1,7 @@
 // Lets the engineer add notes anywhere in the draft, but not change what it reports.
+//
+// A function that takes two texts takes the earlier first: the draft, then the edited text, and
+// then the mail's body.
 import ./substrings
 
 const instructions = """
@@ -6,13 +9,22 @@ const instructions = """
   # To cancel, quit without saving. These two lines aren't sent.
   """
 
-pub type Verdict = has_notes | no_notes | damaged_note | lost_line(Text)
+pub type Problem = damaged_note | lost_line(Text) | no_notes
+
+pub fn Problem.message(self) -> Text {
+  match self {
+    :damaged_note => "save the draft as UTF-8, with no \u{fffd} in your notes"
+    :lost_line(line) => "this line of the report was changed or removed: {line}"
+    // This is also what happens when an editor returns before its window is closed.
+    :no_notes => "no notes were added. To send it as it is, leave out --edit"
+  }
+}
 
 pub fn with_instructions(draft: Str) -> Text { "{instructions}\n\n{draft}" }
 
 // Only our own lines are removed, since a note may well start with "#3 die".
 pub fn without_instructions(edited: Str) -> Text {
-  claim keeps_notes(result, edited)
+  claim keeps_notes(edited, result)
 
   kept = edited.lines().filter(line => not instructions.lines().has(line.trim()))
   prove every at in 0..kept.size { "{kept.join("\n").trim()}\n".contains(kept[at].trim()) } by {
@@ -23,51 +35,59 @@ pub fn without_instructions(edited: Str) -> Text {
   "{kept.join("\n").trim()}\n"
 }
 
-pub fn check(draft: Str, edited: Str) -> Verdict {
-  claim (result is :has_notes)
-    == (keeps_lines(edited, draft)
+// Returns every reason not to send the edited text. There can be two, since saving it in another
+// encoding can change the report's lines as well as the notes.
+pub fn check(draft: Str, edited: Str) -> List<Problem> {
+  claim result.is_empty()
+    == (keeps_lines(draft, edited)
       and filled_lines(edited).size > filled_lines(draft).size
-      and are_undamaged(edited, draft))
-  claim (result is :lost_line(_)) == not keeps_lines(edited, draft)
+      and are_undamaged(draft, edited))
+  claim result.any(problem => problem is :lost_line(_)) == not keeps_lines(draft, edited)
+  claim result.has(:damaged_note) == not are_undamaged(draft, edited)
 
   // No line of the report goes missing, whatever it holds.
-  claim if result is not :lost_line(_) {
+  claim if not result.any(problem => problem is :lost_line(_)) {
     every line in draft.lines() {
       line.trim().is_empty() or edited.lines().any(kept => kept.trim() == line.trim())
     }
   }
 
-  verdict = compare(significant_lines(draft), significant_lines(edited))
+  draft_lines = significant_lines(draft)
+  edited_lines = significant_lines(edited)
+  line_problem = compare(draft_lines, edited_lines)
 
   // A line of the draft that isn't blank is one of its filled lines, and so one of the edited
   // text's.
-  prove if verdict is not :lost_line(_) {
+  prove if line_problem is not some(:lost_line(_)) {
     every line in draft.lines() {
       line.trim().is_empty() or filled_lines(edited).has(line.trim())
     }
   }
 
-  if verdict is :has_notes and has_damage(draft, edited) { :damaged_note } else { verdict }
+  var problems = List<Problem>()
+  if has_damage(draft_lines, edited_lines) { problems.push(:damaged_note) }
+  if line_problem is some(problem) { problems.push(problem) }
+  problems
 }
 
 // A report can have a U+FFFD of its own, as in a quoted unreadable row.
-pub fn has_damage(draft: Str, edited: Str) -> Bool {
-  claim result == not are_undamaged(edited, draft)
+fn has_damage(draft: [Str], edited: [Str]) -> Bool {
+  claim result
+    == any line in bytes_of(edited) { is_damaged_note(line, bytes_of(draft), bytes_of(edited)) }
 
   in_draft = damaged_lines(draft)
   in_edited = damaged_lines(edited)
-  significant_lines(edited).any(line => (in_edited.get(line) else 0) > (in_draft.get(line) else 0))
+  edited.any(line => (in_edited.get(line) else 0) > (in_draft.get(line) else 0))
 }
 
 // How many times each line with a U+FFFD appears.
-fn damaged_lines(text: Str) -> Map<Text, Int> {
+fn damaged_lines(lines: [Str]) -> Map<Text, Int> {
   claim every line: Text {
     (result.get(line) else 0)
-      == if line.contains("\u{fffd}") { copies(filled_lines(text), line) } else { 0 }
+      == if line.contains("\u{fffd}") { copies(bytes_of(lines), line) } else { 0 }
   }
 
   var counts = Map<Text, Int>()
-  lines = significant_lines(text)
   for at, line in lines {
     invariant every other: Text {
       (counts.get(other) else 0)
@@ -87,10 +107,11 @@ fn significant_lines(text: Str) -> List<Str> {
   text.lines().map(line => line.trim()).filter(line => not line.is_empty())
 }
 
-// The draft's lines all have to be there, in order.
-fn compare(draft: [Str], edited: [Str]) -> Verdict {
-  claim (result is :lost_line(_)) == not is_subsequence(bytes_of(draft), bytes_of(edited))
-  claim (result is :has_notes)
+// The draft's lines all have to be there, in order, with at least one more.
+fn compare(draft: [Str], edited: [Str]) -> Problem? {
+  claim result is not some(:damaged_note)
+  claim (result is some(:lost_line(_))) == not is_subsequence(bytes_of(draft), bytes_of(edited))
+  claim (result is none)
     == (is_subsequence(bytes_of(draft), bytes_of(edited)) and edited.size > draft.size)
 
   var found = 0
@@ -103,30 +124,31 @@ fn compare(draft: [Str], edited: [Str]) -> Verdict {
   }
 
   if found < draft.size { return :lost_line(draft[found]) }
-  if edited.size > draft.size { :has_notes } else { :no_notes }
+  if edited.size > draft.size { none } else { :no_notes }
 }
 
 // Every line that the editor saved is in the mail's text, apart from our instructions.
-pub spec fn keeps_notes(body: [u8], edited: Str) -> Bool {
+pub spec fn keeps_notes(edited: Str, body: [u8]) -> Bool {
   every line in edited.lines() {
     instructions.lines().has(line.trim()) or body.contains(line.trim())
   }
 }
 
 // Every line of the draft is in the edited text, in order.
-pub spec fn keeps_lines(edited: Str, draft: Str) -> Bool {
+pub spec fn keeps_lines(draft: Str, edited: Str) -> Bool {
   is_subsequence(filled_lines(draft), filled_lines(edited))
 }
 
 // Each line with a U+FFFD is one of the draft's own, and so no note has one. That's what we're
 // given in place of any bytes that the editor saved and that aren't UTF-8.
-pub spec fn are_undamaged(edited: Str, draft: Str) -> Bool {
-  every line in filled_lines(edited) { not is_damaged_note(line, edited, draft) }
+pub spec fn are_undamaged(draft: Str, edited: Str) -> Bool {
+  every line in filled_lines(edited) {
+    not is_damaged_note(line, filled_lines(draft), filled_lines(edited))
+  }
 }
 
-spec fn is_damaged_note(line: [u8], edited: Str, draft: Str) -> Bool {
-  line.contains("\u{fffd}")
-    and copies(filled_lines(edited), line) > copies(filled_lines(draft), line)
+spec fn is_damaged_note(line: [u8], draft: [[u8]], edited: [[u8]]) -> Bool {
+  line.contains("\u{fffd}") and copies(edited, line) > copies(draft, line)
 }
 
 spec fn copies(lines: [[u8]], line: [u8]) -> Int { lines.count(each => each == line) }

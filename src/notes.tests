@@ -10,7 +10,7 @@ test "a note can go anywhere" (place: u8, note: Text) {
   var lines = draft.lines().map(line => copy line)
   lines.insert(Int(place) % (lines.size + 1), "Note: {note}")
   expect check(draft, lines.join("\n"))
-    == if note.contains("\u{fffd}") { :damaged_note } else { :has_notes }
+    == if note.contains("\u{fffd}") { [:damaged_note] } else { [] }
 }
 
 test "notes are kept as they were written, even ones that look like ours" {
@@ -20,14 +20,15 @@ test "notes are kept as they were written, even ones that look like ours" {
 }
 
 test "what an editor changes by itself isn't a note" {
-  expect check(draft, each(draft, "Flagged \r\nT1  3\r\nT2  1", "\u{feff}{draft}\n\n")) == :no_notes
+  expect check(draft, each(draft, "Flagged \r\nT1  3\r\nT2  1", "\u{feff}{draft}\n\n"))
+    == [:no_notes]
 }
 
 test "a line of the report can't be changed, removed or moved" {
-  expect check(draft, "Flagged\nT1  30\nT2  1\nA note") == :lost_line("T1  3")
-  expect check(draft, "Flagged\nT1  3\nA note") == :lost_line("T2  1")
-  expect check(draft, "Flagged\nT2  1\nT1  3\nA note") == :lost_line("T2  1")
-  expect check(draft, "") == :lost_line("Flagged")
+  expect check(draft, "Flagged\nT1  30\nT2  1\nA note") == [:lost_line("T1  3")]
+  expect check(draft, "Flagged\nT1  3\nA note") == [:lost_line("T2  1")]
+  expect check(draft, "Flagged\nT2  1\nT1  3\nA note") == [:lost_line("T2  1")]
+  expect check(draft, "") == [:lost_line("Flagged")]
 }
 
 // This has every kind of line: a flag, the table, quoted unreadable rows and a count of the rest.
@@ -43,7 +44,7 @@ test "no kind of line in a real draft can be changed or removed" {
   line = lines[at]
   replacement: Text = each("", "{line}0", "# {line}", copy line.first_bytes(line.size - 1))
   edited = "{lines[..at].join("\n")}\n{replacement}\n{lines[at + 1..].join("\n")}\nA note"
-  expect check(full, edited) == :lost_line(line)
+  expect check(full, edited) == [:lost_line(line)]
 }
 
 expect without_instructions(with_instructions(full_draft())) == full_draft()
@@ -65,7 +66,7 @@ test "spaces around any line neither make a note nor hide one" (pads: [(Padding,
     edited.add("{pads[at].0.text}{line}{pads[at].1.text}\r\n")
   }
 
-  expect check(draft, without_instructions(edited)) == :no_notes
+  expect check(draft, without_instructions(edited)) == [:no_notes]
   expect significant_lines(without_instructions("{edited}#3 die"))
     == ["Flagged", "T1  3", "T2  1", "#3 die"]
 }
@@ -77,10 +78,15 @@ test "a note is damaged just if it has a U+FFFD, wherever it goes" (place: u8, n
   var lines = quoting.lines().map(line => copy line)
   lines.insert(Int(place) % (lines.size + 1), "Note: {text}")
   expect check(quoting, lines.join("\n"))
-    == if text.contains("\u{fffd}") { :damaged_note } else { :has_notes }
+    == if text.contains("\u{fffd}") { [:damaged_note] } else { [] }
 }
 
 test "the report's own U+FFFD isn't damage, but a copy of its line is a note" {
-  expect check(quoting, "Flagged\r\n  - Line 2: S\u{fffd} \r\noff by ±12 µm") == :has_notes
-  expect check(quoting, "{quoting}- Line 2: S\u{fffd}\n") == :damaged_note
+  expect check(quoting, "Flagged\r\n  - Line 2: S\u{fffd} \r\noff by ±12 µm") == []
+  expect check(quoting, "{quoting}- Line 2: S\u{fffd}\n") == [:damaged_note]
+}
+
+test "a damaged note and a lost line are both reported" {
+  expect check(quoting, "Flagged\n- Line 2: S?\n12 \u{fffd}m")
+    == [:damaged_note, :lost_line("- Line 2: S\u{fffd}")]
 }
