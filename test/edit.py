@@ -1,110 +1,162 @@
 #!/usr/bin/env python3
-"""Has the built program open its draft in stand-ins for an editor."""
+"""Has the built program open its draft in stand-ins for an editor, which are shell scripts.
+
+Each test runs in a folder of its own, and starts with DAY in day.csv.
+"""
 import os
+import pathlib
 import relay
 
-with open("day.csv", "w") as file:
-    file.write("serial,connector,cavity,tool,result\nS1,J1,3,T1,FAIL\n")
-    file.write("S1,J1,4,T2,FAIL\nS2,J1,4,T2,FAIL\nS3,J1,4,T2,FAIL\nS4,J1\n")
-os.mkdir("drafts")
+DAY = b"""serial,connector,cavity,tool,result
+S1,J1,3,T1,FAIL
+S1,J1,4,T2,FAIL
+S2,J1,4,T2,FAIL
+S3,J1,4,T2,FAIL
+S4,J1
+"""
+RETEST = b"S1,J1,3,T1,PASS\n"
+LATIN_1_ROW = b"S5,J1,3,T1,\xb5\n"  # The report quotes this with a U+FFFD.
+
+NOTE = "#3 die is worn.\n.\nReplace it.\n"
+ADD_NOTE = f'printf "{NOTE}" >> "$1"\n'
+NON_ASCII_NOTE = "off by ±12 µm\n"
 
 
-def edit(script, *arguments, **options):
-    with open("editor.sh", "w") as file:
-        file.write(script)
+def write_day(rows):
+    pathlib.Path("day.csv").write_bytes(rows)
+
+
+def draft(*options):
+    return relay.run("--dry-run", *options)[0].stdout
+
+
+def edit(script, *options, **streams):
+    pathlib.Path("editor.sh").write_text(script)
     return relay.run(
-        "--no-tls", "--edit", *arguments, EDITOR="sh editor.sh", TMPDIR="drafts", **options)
+        "--no-tls", "--edit", *options, EDITOR="sh editor.sh", TMPDIR="drafts", **streams)
 
 
-add_note = 'printf "#3 die is worn.\\n.\\nReplace it.\\n" >> "$1"\n'
-draft = relay.run("--dry-run")[0].stdout
-with_note = draft + "#3 die is worn.\n.\nReplace it.\n"
+def save_bytes(text, *options):
+    """Runs with an editor that saves just these bytes."""
+    pathlib.Path("saved").write_bytes(text)
+    return edit('cat saved > "$1"', *options)
 
-ended, [mail] = edit(add_note)
-assert ended.returncode == 0, ended
-assert relay.body(mail) == with_note
-assert "Replace it." in mail.get_body(("html",)).get_content()
 
-ended, mails = edit(add_note, "--dry-run")
-assert (ended.returncode, mails, ended.stdout) == (0, [], with_note), ended
+def add_bytes(note, *options):
+    pathlib.Path("note").write_bytes(note)
+    return edit('cat note >> "$1"', *options)
 
-# A changed count isn't sent, and the notes aren't lost.
-ended, mails = edit(add_note + 'sed "/^T1 /s/1$/0/" "$1" > changed && cat changed > "$1"')
-assert (ended.returncode, mails) == (1, []), ended
-assert "changed or removed: T1 " in ended.stderr and "Replace it." in ended.stdout, ended
 
-# Nor is a draft without its flagged cavity, or without its unreadable row.
-for start in ["- T2: J1 cavity 4", "- Line 6"]:
-    ended, mails = edit(add_note + f'sed "/^{start}/d" "$1" > changed && cat changed > "$1"')
+def expect_sent(run, body):
+    ended, [mail] = run
+    assert ended.returncode == 0 and relay.body(mail) == body, ended
+    return mail
+
+
+def expect_refused(run, *reasons):
+    ended, mails = run
     assert (ended.returncode, mails) == (1, []), ended
-    assert f"changed or removed: {start}" in ended.stderr, ended
-
-# What --watch adds is part of the report too.
-watch = ["--watch", "2/3"]
-ended, [mail] = edit(add_note, *watch)
-assert relay.body(mail) == relay.run("--dry-run", *watch)[0].stdout + with_note.removeprefix(draft)
-for part in ["1 cavity to watch", "failed 3 of 3", "First tests", "Repaired", "100.00%"]:
-    ended, mails = edit(add_note + f'sed "/{part}/d" "$1" > changed && cat changed > "$1"', *watch)
-    assert (ended.returncode, mails) == (1, []), ended
-    assert "changed or removed: " in ended.stderr and part in ended.stderr, ended
-
-# A draft about one tool is edited in the same way, and a mistyped name opens no editor.
-tool = ["--tool", "T2"]
-ended, [mail] = edit(add_note, *tool)
-assert relay.body(mail) == relay.run("--dry-run", *tool)[0].stdout + with_note.removeprefix(draft)
-ended, mails = edit(add_note + 'sed "s/ for T2:/:/" "$1" > changed && cat changed > "$1"', *tool)
-assert (ended.returncode, mails) == (1, []) and "day.csv for T2: 3 rows" in ended.stderr, ended
-ended, mails = edit("touch opened", "--tool", "t2")
-assert (ended.returncode, mails, ended.stdout) == (2, [], "") and not os.path.exists("opened"), ended
-
-# If the mail's text can't be printed, nothing is sent, and the notes still aren't lost.
-reader, writer = os.pipe()
-os.close(reader)
-ended, mails = edit(add_note, stdout=writer)
-assert (ended.returncode, mails) == (1, []) and with_note in ended.stderr, ended
-
-for script, reason in [("true", "no notes were added"), ("exit 1", "the editor failed")]:
-    ended, mails = edit(script)
-    assert (ended.returncode, mails) == (1, []) and reason in ended.stderr, ended
-assert os.listdir("drafts") == []
-
-ended, mails = edit(add_note + "exit 1")
-[left] = os.listdir("drafts")
-assert (ended.returncode, mails) == (1, []) and left in ended.stderr, ended
-
-# The number of failures that aren't counted is part of the report.
-with open("day.csv", "a") as file:
-    file.write("S1,J1,3,T1,PASS\n")
-ended, mails = edit(add_note + 'sed "/^1 failing row/d" "$1" > changed && cat changed > "$1"')
-assert (ended.returncode, mails) == (1, []), ended
-assert "changed or removed: 1 failing row isn't counted" in ended.stderr, ended
+    assert all(reason in ended.stderr for reason in reasons), ended
+    return ended
 
 
-def add_bytes(note, *arguments):
-    with open("note", "wb") as file:
-        file.write(note)
-    return edit('cat note >> "$1"', *arguments)
+def expect_change_refused(sed_command, *options, naming):
+    """Adds a note and changes the report. The refusal has to quote a line that starts `naming`."""
+    script = ADD_NOTE + f'sed "{sed_command}" "$1" > changed && cat changed > "$1"'
+    ended = expect_refused(edit(script, *options), f"changed or removed: {naming}")
+    assert NOTE in ended.stdout, ended
 
 
-# A note is sent whole or not at all, and the report's own U+FFFD is no reason to refuse it.
-note = "off by ±12 µm\n"
-for row in [b"", b"S5,J1,3,T1,\xb5\n"]:
-    with open("day.csv", "ab") as file:
-        file.write(row)
-    draft = relay.run("--dry-run")[0].stdout
-    assert ("\ufffd" in draft) == bool(row)
-    ended, [mail] = add_bytes(note.encode())
-    assert ended.returncode == 0 and relay.body(mail) == draft + note, ended
+def test_a_note_is_sent_with_the_report():
+    for options in [[], ["--watch", "2/3"], ["--tool", "T2"]]:
+        mail = expect_sent(edit(ADD_NOTE, *options), draft(*options) + NOTE)
+        assert "Replace it." in mail.get_body(("html",)).get_content()
 
-    for damaged in [note.encode("latin-1"), "12 \ufffdm\n".encode(), "12 µ".encode()[:-1]]:
-        for options in [[], ["--dry-run"]]:
-            ended, mails = add_bytes(damaged, *options)
-            assert (ended.returncode, mails) == (1, []) and "UTF-8" in ended.stderr, ended
-            assert ended.stdout == draft + damaged.decode(errors="replace").strip() + "\n", ended
 
-# An editor that saves Latin-1 may change the report's U+FFFD too. The message gives both reasons.
-with open("note", "wb") as file:
-    file.write((draft + note).encode("latin-1", errors="replace"))
-ended, mails = edit('cat note > "$1"')
-assert (ended.returncode, mails) == (1, []), ended
-assert "UTF-8" in ended.stderr and "changed or removed: - Line 8" in ended.stderr, ended
+def test_a_dry_run_prints_the_note():
+    ended, mails = edit(ADD_NOTE, "--dry-run")
+    assert (ended.returncode, mails, ended.stdout) == (0, [], draft() + NOTE), ended
+
+
+def test_a_count_cannot_be_changed():
+    expect_change_refused("/^T1 /s/1$/0/", naming="T1 ")
+
+
+def test_a_flag_or_an_unreadable_row_cannot_be_removed():
+    for start in ["- T2: J1 cavity 4", "- Line 6"]:
+        expect_change_refused(f"/^{start}/d", naming=start)
+
+
+def test_the_number_of_replaced_failures_cannot_be_removed():
+    write_day(DAY + RETEST)
+    expect_change_refused("/^1 failing row/d", naming="1 failing row isn't counted")
+
+
+def test_what_watch_adds_cannot_be_removed():
+    lines = draft("--watch", "2/3").splitlines()
+    for part in ["1 cavity to watch", "failed 3 of 3", "First tests", "Repaired", "100.00%"]:
+        line = next(line for line in lines if part in line)
+        expect_change_refused(f"/{part}/d", "--watch", "2/3", naming=line)
+
+
+def test_the_name_of_the_tool_cannot_be_removed():
+    expect_change_refused(
+        "s/ for T2:/:/", "--tool", "T2", naming="Crimp faults in day.csv for T2: 3 rows")
+
+
+def test_a_mistyped_tool_opens_no_editor():
+    ended, mails = edit("touch opened", "--tool", "t2")
+    assert (ended.returncode, mails, ended.stdout) == (2, [], ""), ended
+    assert not os.path.exists("opened")
+
+
+def test_notes_that_cannot_be_printed_go_to_standard_error():
+    reader, writer = os.pipe()
+    os.close(reader)
+    expect_refused(edit(ADD_NOTE, stdout=writer), draft() + NOTE)
+
+
+def test_a_draft_without_notes_is_not_sent():
+    expect_refused(edit("true"), "no notes were added")
+    expect_refused(edit("exit 1"), "the editor failed")
+
+
+def test_notes_are_left_in_a_file_if_the_editor_fails():
+    run = edit(ADD_NOTE + "exit 1")
+    [left] = os.listdir("drafts")
+    expect_refused(run, left)
+    os.remove(f"drafts/{left}")
+
+
+def test_a_note_is_sent_whole_even_if_the_report_has_a_u_fffd():
+    for rows in [b"", RETEST, RETEST + LATIN_1_ROW]:
+        write_day(DAY + rows)
+        assert ("\ufffd" in draft()) == (LATIN_1_ROW in rows)
+        expect_sent(add_bytes(NON_ASCII_NOTE.encode()), draft() + NON_ASCII_NOTE)
+
+
+def test_a_damaged_note_is_printed_and_not_sent():
+    for rows in [b"", RETEST, RETEST + LATIN_1_ROW]:
+        write_day(DAY + rows)
+        for note in [NON_ASCII_NOTE.encode("latin-1"), "12 \ufffdm\n".encode(), "12 µ".encode()[:-1]]:
+            for options in [[], ["--dry-run"]]:
+                ended = expect_refused(add_bytes(note, *options), "UTF-8")
+                assert ended.stdout == draft() + note.decode(errors="replace").strip() + "\n", ended
+
+
+def test_both_reasons_are_given_if_latin_1_changes_the_report_too():
+    write_day(DAY + RETEST + LATIN_1_ROW)
+    expect_refused(
+        save_bytes((draft() + NON_ASCII_NOTE).encode("latin-1", errors="replace")),
+        "save the draft as UTF-8, with no \ufffd in your notes. "
+        "Also, this line of the report was changed or removed: - Line 8")
+
+
+for name, test in list(globals().items()):
+    if name.startswith("test_"):
+        os.makedirs(f"{name}/drafts")
+        os.chdir(name)
+        write_day(DAY)
+        test()
+        assert os.listdir("drafts") == [], f"{name} left a draft behind"
+        os.chdir("..")
