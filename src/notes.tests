@@ -3,13 +3,18 @@ import ./samples { day_of }
 
 const draft = "Flagged\n\nT1  3\nT2  1\n"
 
+// This draft quotes an unreadable row that wasn't UTF-8.
+const quoting = "Flagged\n- Line 2: S\u{fffd}\n"
+
 expect without_instructions(with_instructions(draft)) == draft
 expect without_instructions(with_instructions("#3 die is worn\r\n")) == "#3 die is worn\n"
 
-test "a note can go anywhere" (place: u8, note: Text) {
-  var lines = draft.lines().map(line => copy line)
+test "a note can go anywhere, unless it has a U+FFFD" (place: u8, text: Text, bytes: List<u8>) {
+  original = each(draft, quoting)
+  note = each<Text>(text, bytes.utf8_lossy())
+  var lines = original.lines().map(line => copy line)
   lines.insert(Int(place) % (lines.size + 1), "Note: {note}")
-  expect check(draft, lines.join("\n"))
+  expect check(original, lines.join("\n"))
     == if note.contains("\u{fffd}") { [:damaged_note] } else { [] }
 }
 
@@ -69,16 +74,6 @@ test "spaces around any line neither make a note nor hide one" (pads: [(Padding,
   expect check(draft, without_instructions(edited)) == [:no_notes]
   expect significant_lines(without_instructions("{edited}#3 die"))
     == ["Flagged", "T1  3", "T2  1", "#3 die"]
-}
-
-const quoting = "Flagged\n- Line 2: S\u{fffd}\n"
-
-test "a note is damaged just if it has a U+FFFD, wherever it goes" (place: u8, note: List<u8>) {
-  text = note.utf8_lossy()
-  var lines = quoting.lines().map(line => copy line)
-  lines.insert(Int(place) % (lines.size + 1), "Note: {text}")
-  expect check(quoting, lines.join("\n"))
-    == if text.contains("\u{fffd}") { [:damaged_note] } else { [] }
 }
 
 test "the report's own U+FFFD isn't damage, but a copy of its line is a note" {

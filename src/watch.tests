@@ -1,9 +1,9 @@
 import ./samples { day_of }
 import ./tally { find_counted_failures }
 
-fn watch_of(rows: [Text], failures: Int = 2, tests: Int = 2) -> Watch {
+fn watch_of(rows: [Text], failures: Int = 2, tests: Int = 2, tool: Text? = none) -> Watch {
   day = day_of(rows.map(row => row[..]))
-  Watch.new(day.rows, find_counted_failures(day.rows), Threshold { failures, tests })
+  Watch.new(day.rows, find_counted_failures(day.rows), Threshold { failures, tests }, tool)
 }
 
 test "a cavity is listed though each failure was repaired" {
@@ -45,13 +45,8 @@ test "a rate has two decimals, with halves rounded up" {
   expect rate(201, 20_000) == "1.01%" and rate(19_999, 20_000) == "100.00%"
 }
 
-fn watch_for(tool: Text, rows: [Str]) -> Watch {
-  day = day_of(rows)
-  Watch.new(day.rows, find_counted_failures(day.rows), Threshold { failures: 2, tests: 2 }, tool)
-}
-
 test "one tool's first tests and repairs are still found in the whole file" {
-  watch = watch_for("T1", [
+  rows: List<Text> = [
     "A,J1,3,T1,FAIL",
     "B,J1,3,T1,FAIL",
     "C,J1,3,T10,FAIL",
@@ -59,8 +54,9 @@ test "one tool's first tests and repairs are still found in the whole file" {
     "A,J1,3,HAND,PASS",
     "B,J1,3,HAND,FAIL",
     "C,J1,3,T1,FAIL",
-  ])
+  ]
 
+  watch = watch_of(rows, tool: "T1")
   expect watch.list() == """
     1 cavity to watch, for at least 2 failures in 2 first tests:
     - T1: J1 cavity 3 failed 2 of 2, from A to B, and 2 of 2 in all
@@ -73,7 +69,7 @@ test "one tool's first tests and repairs are still found in the whole file" {
 }
 
 test "a tool that has only retests has no rate" {
-  watch = watch_for("HAND", ["A,J1,3,T1,FAIL", "A,J1,3,HAND,{each("PASS", "FAIL")}"])
+  watch = watch_of(["A,J1,3,T1,FAIL", "A,J1,3,HAND,{each("PASS", "FAIL")}"], tool: "HAND")
   expect watch.list() == "No cavity to watch.\n" and watch.failures.is_empty()
   expect watch.tool_table() == """
     First tests, before any repair. The failing ones are in first-test-failures.csv.

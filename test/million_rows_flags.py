@@ -1,5 +1,5 @@
 #!/usr/bin/env python3
-"""Mails a million rows with crimp times, where one tool has very many serials and cavities."""
+"""Times a dry run that finds flags in a million rows, where one tool has very many cavities."""
 import datetime
 import time
 import relay
