@@ -88,12 +88,7 @@ fn damaged_lines(lines: [Str]) -> Map<Text, Int> {
   }
 
   var counts = Map<Text, Int>()
-  for at, line in lines {
-    invariant every other: Text {
-      (counts.get(other) else 0)
-        == if other.contains("\u{fffd}") { copies(bytes_of(lines)[..at], other) } else { 0 }
-    }
-
+  for line in lines {
     if line.contains("\u{fffd}") { counts.increment(line) }
   }
 

@@ -134,6 +134,8 @@ proof fn stretch_slides(tests: [Row], start: Int, size: Int) {
   // Two neighboring stretches differ only at their ends.
   shared_tests = tests[start..start + size - 1]
   prove tests[start - 1..start - 1 + size] == [tests[start - 1]] + shared_tests
+
+  // The later one gains a test at its end.
   prove tests[start..start + size] == shared_tests + [tests[start + size - 1]]
 }
 
